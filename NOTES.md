@@ -1,0 +1,15 @@
+# Notes
+
+## Open questions
+The spec leaves these open. Each says what the package does today.
+- **How does a reader know that a batch is whole?** The spec's events can't say, since they may be reordered or cut off. So each batch also has a commit record, which gives its number of events, its time and the position of the commit before it.
+- **How is a delete marked?** It closes the key's open version and marks that version as deleted. There's no tombstone row, so a deleted key has no open version.
+- **What if the log's clock goes back?** A batch is refused if it would date a key's change before that key's last one, since the versions would overlap. The package never makes up a date, so loading stops there until the caller corrects the commit's time. One date far in the future has the same effect on the keys that it touched.
+- **Should an insert of a key that exists, or a delete of one that doesn't, be refused?** Both are accepted, since each has one meaning: the insert replaces the whole row, and the delete does nothing. An update of a key that doesn't exist is refused, since its other columns are unknown.
+
+## Rules that must always hold
+1. No event is applied twice. One at or below the last applied position is skipped, so replaying any prefix of the feed changes nothing.
+2. A key has at most one open version, and its versions never overlap in time.
+3. A batch gives a key at most one new version, which equals applying that batch's changes in log order. An insert and then a delete leave nothing.
+4. A batch is applied whole or not at all, and none is passed over.
+5. The past isn't rewritten. A closed version never changes, and an open one can only be closed.
