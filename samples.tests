@@ -1,0 +1,14 @@
+// Short ways for tests to write records.
+
+import ./feed { Columns, Event, Operation, Position }
+
+pub fn city(name: Str) -> Columns { Map.of_pairs([("city", some(Text(name)))]) }
+
+pub fn event(
+  position: Position,
+  key: Str,
+  operation: Operation,
+  columns: Columns = Map(),
+) -> Event {
+  Event { position, batch: 1, key, operation, columns }
+}
