@@ -1,6 +1,7 @@
 // Short ways for tests to write records.
 
 import ./feed { Columns, Event, Operation, Position }
+import ./version { Stamp }
 
 pub fn city(name: Str) -> Columns { Map.of_pairs([("city", some(Text(name)))]) }
 
@@ -11,4 +12,10 @@ pub fn event(
   columns: Columns = Map(),
 ) -> Event {
   Event { position, batch: 1, key, operation, columns }
+}
+
+pub fn day(number: Int) -> Moment { Moment.epoch() + 24h * number }
+
+pub fn stamp(position: Position, day_number: Int) -> Stamp {
+  Stamp { position, time: day(day_number) }
 }

@@ -1,0 +1,68 @@
+// The versions of one key.
+
+import ./feed { Columns }
+import ./version { Stamp, Version }
+
+// The versions are oldest first.
+pub type Timeline { pub readonly versions: List<Version> = [] }
+  claim are_in_sequence(@versions)
+
+pub fn Timeline.new() -> Timeline { Timeline {} }
+
+pub fn Timeline.current(self) -> read Version? {
+  last = try @versions.last()
+  if last.end is :open { last } else { none }
+}
+
+// Whether a change at this time would leave the versions in sequence.
+pub fn Timeline.can_change_at(self, time: Moment) -> Bool {
+  @versions.last() is not some(last) or last.last_change().time <= time
+}
+
+// Closes the open version, if there is one, and opens one for the new row. No row means a delete.
+pub fn Timeline.change(edit self, key: Str, take row: Columns?, stamp: Stamp) {
+  proved require @can_change_at(stamp.time)
+  claim is_one_change(old @versions, @versions, key, stamp)
+  claim identical(open_row(@versions), old row)
+
+  if edit @versions.last() is some(last) and last.end is :open {
+    last.end = if row is none { :deleted(stamp) } else { :replaced(stamp) }
+  }
+
+  if take row is some(columns) { @versions.push(Version { key, columns, start: stamp }) }
+}
+
+// No version ends before it starts, and each has ended by the time that any later one starts.
+pub spec fn are_in_sequence(versions: [Version]) -> Bool {
+  every later, version in versions {
+    (version.closed() is not some(own_end) or version.start.time <= own_end.time)
+      and every earlier in 0..later {
+        versions[earlier].closed() is some(end) and end.time <= version.start.time
+      }
+  }
+}
+
+pub spec fn open_row(versions: [Version]) -> Columns? {
+  if versions.last() is some(last) and last.end is :open { last.columns } else { none }
+}
+
+// The open version was closed at this stamp, as deleted unless another follows it. The closed ones
+// are as they were, and there's at most one new one, which is open and starts at this stamp.
+pub spec fn is_one_change(before: [Version], after: [Version], key: Str, stamp: Stamp) -> Bool {
+  has_new = after.size == before.size + 1
+  (after.size == before.size or has_new)
+    and (every at, version in before {
+      end = if version.end is not :open {
+        version.end
+      } else if has_new {
+        :replaced(stamp)
+      } else {
+        :deleted(stamp)
+      }
+
+      identical(after[at], Version { ..version, end })
+    })
+    and every version in after[before.size..] {
+      version.key == key and version.start == stamp and version.end is :open
+    }
+}

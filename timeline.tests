@@ -1,0 +1,50 @@
+import ./samples { city, day, stamp }
+
+// Ann lives in Oslo from day 1, and in Rome from day 5.
+fn moved_once() -> Timeline {
+  var timeline = Timeline()
+  timeline.change("ann", city("Oslo"), stamp(10, 1))
+  timeline.change("ann", city("Rome"), stamp(20, 5))
+  timeline
+}
+
+test "a change closes the open version and opens the next" {
+  expect moved_once().versions == [
+    Version {
+      key: "ann",
+      columns: city("Oslo"),
+      start: stamp(10, 1),
+      end: :replaced(stamp(20, 5)),
+    },
+    Version { key: "ann", columns: city("Rome"), start: stamp(20, 5), end: :open },
+  ]
+}
+
+test "a delete marks the open version and opens none" {
+  var timeline = moved_once()
+  timeline.change("ann", none, stamp(30, 7))
+  expect timeline.versions.size == 2 and timeline.versions[1].end == :deleted(stamp(30, 7))
+  expect timeline.current() is none
+}
+
+test "a key that comes back leaves its deleted version alone" {
+  var timeline = moved_once()
+  timeline.change("ann", none, stamp(30, 7))
+  timeline.change("ann", city("Lima"), stamp(40, 9))
+  expect timeline.versions[1].end == :deleted(stamp(30, 7))
+  expect timeline.current() == Version { key: "ann", columns: city("Lima"), start: stamp(40, 9) }
+}
+
+test "a version is valid from its start until just before its end" {
+  oslo = moved_once().versions[0]
+  expect not oslo.is_valid_at(day(1) - 1us) and oslo.is_valid_at(day(1))
+  expect oslo.is_valid_at(day(5) - 1us) and not oslo.is_valid_at(day(5))
+}
+
+test "a key can change at the time of its last change, but not before it" {
+  var timeline = moved_once()
+  expect timeline.can_change_at(day(5)) and not timeline.can_change_at(day(5) - 1us)
+
+  timeline.change("ann", none, stamp(30, 7))
+  expect timeline.can_change_at(day(7)) and not timeline.can_change_at(day(6))
+}

@@ -1,0 +1,27 @@
+// One row of a history table.
+
+import ./feed { Columns, Position }
+
+// The log position and the time of the commit that opened or closed a version.
+pub data Stamp { position: Position, time: Moment }
+
+pub type End = open | replaced(Stamp) | deleted(Stamp)
+
+// What a key's row held from the time of its start until just before that of its end. The key and
+// the start's position identify a version, and only its end ever changes.
+pub data Version { key: Text, columns: Columns, start: Stamp, end: End = :open }
+
+// The commit that closed this version, or none if it's still open.
+pub fn Version.closed(self) -> Stamp? {
+  match @end {
+    :open => none
+    :replaced(stamp) | :deleted(stamp) => stamp
+  }
+}
+
+pub fn Version.is_valid_at(self, time: Moment) -> Bool {
+  @start.time <= time and (@closed() is not some(end) or time < end.time)
+}
+
+// The latest commit that wrote this version.
+internal fn Version.last_change(self) -> Stamp { @closed() else @start }
