@@ -20,3 +20,30 @@ pub data Event {
   operation: Operation,
   columns: Columns = Map(),
 } where position > 0
+
+// Says that a batch is final, how many events it has, and when they took effect. Their positions
+// lie between `previous` and `position`.
+pub data Commit {
+  position: Position,
+  batch: Int,
+  previous: Position,  // The position of the commit before this one, or 0 for the first.
+  event_count: Size,
+  time: Moment,
+} where previous < position
+
+// Batches arrive in log order, but the records of one batch may arrive in any order.
+pub type Record = event(Event) | commit(Commit)
+
+pub fn Record.position(self) -> Position {
+  match self {
+    :event(event) => event.position
+    :commit(commit) => commit.position
+  }
+}
+
+pub fn Record.batch(self) -> Int {
+  match self {
+    :event(event) => event.batch
+    :commit(commit) => commit.batch
+  }
+}

@@ -1,6 +1,6 @@
 // Short ways for tests to write records.
 
-import ./feed { Columns, Event, Operation, Position }
+import ./feed { Columns, Commit, Event, Operation, Position }
 import ./version { Stamp }
 
 pub fn city(name: Str) -> Columns { Map.of_pairs([("city", some(Text(name)))]) }
@@ -18,4 +18,13 @@ pub fn day(number: Int) -> Moment { Moment.epoch() + 24h * number }
 
 pub fn stamp(position: Position, day_number: Int) -> Stamp {
   Stamp { position, time: day(day_number) }
+}
+
+pub fn commit(
+  previous: Position,
+  position: Position,
+  event_count: Size,
+  day_number: Int,
+) -> Commit {
+  Commit { position, batch: 1, previous, event_count, time: day(day_number) }
 }

@@ -1,0 +1,74 @@
+// Puts a batch together from records that may be reordered or repeated.
+
+import ./feed { Commit, Event, Position, Record }
+import ./problem { Problem }
+
+// A whole batch, with its events in log order.
+pub type Batch { pub readonly commit: Commit, pub readonly events: List<Event> }
+  claim @events.size == @commit.event_count
+  claim every event in @events { @commit.previous < event.position < @commit.position }
+  claim every later, event in @events {
+    every earlier in 0..later { @events[earlier].position < event.position }
+  }
+
+// The records that have arrived so far of one batch.
+pub type PartialBatch {
+  pub readonly id: Int? = none,
+  pub readonly events: Map<Position, Event> = Map(),
+  pub readonly commit: Commit? = none,
+}
+  claim every position, event in @events { event.position == position }
+
+pub fn PartialBatch.new() -> PartialBatch { PartialBatch {} }
+
+pub fn PartialBatch.has(self, record: Record) -> Bool {
+  match record {
+    :event(event) => @events.get(event.position) == event
+    :commit(commit) => @commit == commit
+  }
+}
+
+// Adds a record, unless it has already arrived.
+pub fn PartialBatch.add(edit self, take record: Record) fails Problem {
+  claim if succeeds { @has(old record) }
+  claim if (old self).has(old record) { succeeds and identical(self, old self) }
+  claim every other: Record {
+    if (old self).has(other) { @has(other) }
+  }
+
+  if @has(record) { return }
+  id = record.batch()
+  if @id is some(current) and current != id { fail :unfinished_batch(current) }
+
+  match take record {
+    :event(event) => {
+      if @events.has(event.position) { fail :inconsistent_batch(id) }
+      @events[event.position] = event
+    }
+    :commit(commit) => {
+      if @commit is not none { fail :inconsistent_batch(id) }
+      @commit = commit
+    }
+  }
+
+  @id = id
+}
+
+// Removes and returns the batch, once its commit and all of its events have arrived.
+pub fn PartialBatch.take_if_whole(edit self) -> Batch? fails Problem {
+  claim if succeeds and result is none { identical(self, old self) }
+  claim if succeeds and result is some(batch) {
+    old @commit == batch.commit and is_permutation(batch.events, (old @events).values())
+  }
+
+  commit = try @commit
+  if @events.size < commit.event_count { return none }
+
+  var events = replace(edit self, PartialBatch()).events.values()
+  is_accounted_for = events.size == commit.event_count
+    and events.all(event => commit.previous < event.position < commit.position)
+
+  if not is_accounted_for { fail :inconsistent_batch(commit.batch) }
+  events.sort_by_int(event => event.position)
+  Batch { commit, events }
+}
