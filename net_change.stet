@@ -6,15 +6,7 @@ import ./problem { Problem }
 // Applies one key's events to its row, in the order given. A key that doesn't exist has no row.
 pub fn net_row(take start: Columns?, events: [Event]) -> Columns? fails Problem {
   claim fails == updates_missing_row(old start is not none, events)
-  claim if succeeds {
-    (result is not none) == exists_after(old start is not none, events)
-  }
-
-  claim if succeeds {
-    every name: Text {
-      cell(result, name) == cell_after(cell(old start, name), events, name)
-    }
-  }
+  claim if succeeds { is_net_row(old start, events, result) }
 
   var row = start
   for at, event in events {
@@ -46,21 +38,26 @@ fn overwrite(edit columns: Columns, changed: Columns) {
 }
 
 // What it means to apply a key's events in order, said one column at a time.
+pub spec fn is_net_row(before: Columns?, events: [Event], after: Columns?) -> Bool {
+  (after is not none) == exists_after(before is not none, events) and every name: Text {
+    cell(after, name) == cell_after(cell(before, name), events, name)
+  }
+}
 
 // A column's value, or none if the row or the column is absent.
-pub spec fn cell(row: Columns?, name: Text) -> Text?? {
+spec fn cell(row: Columns?, name: Text) -> Text?? {
   if row is some(columns) { columns.get(name) } else { none }
 }
 
 // A column has the value from the last event that set it, unless an insert or a delete came later.
-pub spec fn cell_after(before: Text??, events: [Event], name: Text) -> Text?? {
+spec fn cell_after(before: Text??, events: [Event], name: Text) -> Text?? {
   last = events.last() else return before
   if last.operation is :delete { return none }
   if last.operation is :insert or last.columns.has(name) { return last.columns.get(name) }
   cell_after(before, events[..events.size - 1], name)
 }
 
-pub spec fn exists_after(existed: Bool, events: [Event]) -> Bool {
+spec fn exists_after(existed: Bool, events: [Event]) -> Bool {
   if events.last() is some(last) { last.operation is not :delete } else { existed }
 }
 

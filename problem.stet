@@ -9,6 +9,10 @@ pub type Problem =
   | unfinished_batch(Int)
   // This batch has two versions of one record, or events that its commit doesn't account for.
   | inconsistent_batch(Int)
+  // The batch follows the commit at `previous`, which isn't the last one that was applied.
+  | gap(applied: Position, previous: Position)
+  // The batch is dated before this key's last change, so the key's versions would overlap.
+  | time_went_back(batch: Int, key: Text)
 
 pub Problem is Shown {
   fn text(self) -> Text {
@@ -16,6 +20,9 @@ pub Problem is Shown {
       :update_of_missing_key(position) => "the event at {position} updates a key that doesn't exist"
       :unfinished_batch(batch) => "another batch began before batch {batch} was whole"
       :inconsistent_batch(batch) => "the records of batch {batch} contradict each other"
+      :gap(applied, previous) =>
+        "a batch follows position {previous}, but the history is at {applied}"
+      :time_went_back(batch, key) => "batch {batch} is dated before the last change to {key}"
     }
   }
 }

@@ -1,0 +1,134 @@
+// A history table, and how a batch changes it.
+
+import ./batch { Batch }
+import ./feed { Columns, Event, Position }
+import ./net_change { is_net_row, net_row, updates_missing_row }
+import ./problem { Problem }
+import ./timeline { Timeline, is_one_change, open_row }
+import ./version { Stamp, Version }
+
+pub type History {
+  pub readonly position: Position = 0,  // The position of the last commit that was applied.
+  timelines: Map<Text, Timeline> = Map(),
+}
+
+pub fn History.new() -> History { History {} }
+
+// A key's versions, oldest first.
+pub fn History.versions(self, key: Str) -> [Version] {
+  if @timelines.get(key) is some(timeline) { timeline.versions[..] } else { [] }
+}
+
+// A key's open version, or none if it has been deleted or never existed.
+pub fn History.current(self, key: Str) -> read Version? {
+  claim identical(result?.columns, open_row(@versions(key)))
+
+  (try @timelines.get(key)).current()
+}
+
+// The version that a key had at this time, or none if it didn't exist then.
+pub fn History.as_of(self, key: Str, time: Moment) -> read Version? {
+  claim if result is some(found) { found.is_valid_at(time) }
+  claim every version in @versions(key) {
+    if version.is_valid_at(time) { identical(result, some(version)) }
+  }
+
+  versions = @versions(key)
+  started = versions.partition_point(version => version.start.time <= time)
+  latest = try versions[..started].last()
+  if latest.is_valid_at(time) { latest } else { none }
+}
+
+// Applies the batch that follows the last one, either whole or not at all.
+internal fn History.apply(edit self, batch: Batch) fails Problem {
+  claim if fails { identical(self, old self) }
+  claim if succeeds { @is_next(old self, batch) }
+  claim if old @position == batch.commit.previous and (old self).suits(batch) { succeeds }
+
+  commit = batch.commit
+  if commit.previous != @position { fail :gap(applied: @position, previous: commit.previous) }
+
+  // Everything that can be refused is worked out before anything is changed.
+  changed = @changed_rows(batch)
+  stamp = Stamp { position: commit.position, time: commit.time }
+  for key, row in changed {
+    invariant every other: Text {
+      if changed.has(other) and not _rest.has(other) {
+        is_one_change((old self).versions(other), @versions(other), other, stamp)
+          and identical(open_row(@versions(other)), changed[other])
+      } else {
+        identical(@timelines.get(other), (old @timelines).get(other))
+      }
+    }
+
+    @timelines.get_or_insert(key, Timeline()).change(key, row, stamp)
+  }
+
+  @position = commit.position
+}
+
+// The new row of each key that the batch leaves different, which is none for a deleted key.
+fn History.changed_rows(self, batch: Batch) -> Map<Text, Columns?> fails Problem {
+  claim if @suits(batch) { succeeds }
+  claim if succeeds {
+    every key: Text { @is_planned(batch, result, key) }
+  }
+
+  events_by_key = batch.events.group_by(event => event.key)
+  var changed = Map<Text, Columns?>()
+  for key, events in events_by_key {
+    invariant every other: Text {
+      if _rest.has(other) { not changed.has(other) } else { @is_planned(batch, changed, other) }
+    }
+
+    before = @current(key)?.columns
+    row = net_row(before, events)
+    if row == before { continue }
+
+    time = batch.commit.time
+    if not @can_change_at(key, time) { fail :time_went_back(batch: batch.commit.batch, key) }
+    changed[key] = row
+  }
+
+  changed
+}
+
+fn History.can_change_at(self, key: Str, time: Moment) -> Bool {
+  @timelines.get(key) is not some(timeline) or timeline.can_change_at(time)
+}
+
+// No event updates a missing row, or is dated before its key's last change.
+internal spec fn History.suits(self, batch: Batch) -> Bool {
+  every event in batch.events {
+    versions = @versions(event.key)
+    not updates_missing_row(open_row(versions) is not none, events_of(batch, event.key))
+      and every version in versions { version.last_change().time <= batch.commit.time }
+  }
+}
+
+spec fn History.is_planned(self, batch: Batch, changed: Map<Text, Columns?>, key: Text) -> Bool {
+  before = open_row(@versions(key))
+  row = changed.get(key) else return is_net_row(before, events_of(batch, key), before)
+  is_net_row(before, events_of(batch, key), row)
+    and row != before
+    and @can_change_at(key, batch.commit.time)
+}
+
+// Whether this history is what the batch makes of the one before it.
+internal spec fn History.is_next(self, before: History, batch: Batch) -> Bool {
+  stamp = Stamp { position: batch.commit.position, time: batch.commit.time }
+  before.position == batch.commit.previous and @position == stamp.position and every key: Text {
+    was = before.versions(key)
+    now = @versions(key)
+    is_net_row(open_row(was), events_of(batch, key), open_row(now))
+      and if open_row(now) == open_row(was) {
+        identical(now, was)
+      } else {
+        is_one_change(was, now, key, stamp)
+      }
+  }
+}
+
+spec fn events_of(batch: Batch, key: Text) -> [Event] {
+  batch.events.filter(event => event.key == key)
+}
