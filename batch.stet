@@ -30,10 +30,11 @@ pub fn PartialBatch.has(self, record: Record) -> Bool {
 
 // Adds a record, unless it has already arrived.
 pub fn PartialBatch.add(edit self, take record: Record) fails Problem {
-  claim if succeeds { @has(old record) }
   claim if (old self).has(old record) { succeeds and identical(self, old self) }
-  claim every other: Record {
-    if (old self).has(other) { @has(other) }
+  claim if succeeds {
+    every other: Record {
+      @has(other) == (other == old record or (old self).has(other))
+    }
   }
 
   if @has(record) { return }
@@ -54,15 +55,20 @@ pub fn PartialBatch.add(edit self, take record: Record) fails Problem {
   @id = id
 }
 
+pub fn PartialBatch.is_whole(self) -> Bool {
+  @commit is some(commit) and @events.size >= commit.event_count
+}
+
 // Removes and returns the batch, once its commit and all of its events have arrived.
 pub fn PartialBatch.take_if_whole(edit self) -> Batch? fails Problem {
-  claim if succeeds and result is none { identical(self, old self) }
+  claim (succeeds and result is none) == not (old self).is_whole()
+  claim if not (old self).is_whole() { identical(self, old self) }
   claim if succeeds and result is some(batch) {
-    old @commit == batch.commit and is_permutation(batch.events, (old @events).values())
+    every record: Record { batch.has(record) == (old self).has(record) }
   }
 
   commit = try @commit
-  if @events.size < commit.event_count { return none }
+  if not @is_whole() { return none }
 
   var events = replace(edit self, PartialBatch()).events.values()
   is_accounted_for = events.size == commit.event_count
@@ -71,4 +77,16 @@ pub fn PartialBatch.take_if_whole(edit self) -> Batch? fails Problem {
   if not is_accounted_for { fail :inconsistent_batch(commit.batch) }
   events.sort_by_int(event => event.position)
   Batch { commit, events }
+}
+
+pub spec fn Batch.has(self, record: Record) -> Bool {
+  match record {
+    :event(event) => @events.has(event)
+    :commit(commit) => @commit == commit
+  }
+}
+
+// Whether the batch is just the records that have arrived, and this last one.
+pub spec fn PartialBatch.is_completed_by(self, last: Record, batch: Batch) -> Bool {
+  every record: Record { batch.has(record) == (record == last or @has(record)) }
 }

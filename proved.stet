@@ -1,0 +1,38 @@
+// Laws about several calls. This file is only here for its proofs, and users can't import it.
+
+import ./feed { Record }
+import ./versions { History, Loader }
+
+// After a loader has taken in some records, a replay of any prefix of them changes nothing, even if
+// the records or the prefix end in the middle of a batch.
+pub fn replay_changes_nothing(
+  edit loader: Loader,
+  records: [Record],
+  prefix_size: Size,
+) -> ProofOnly<Bool> {
+  require prefix_size <= records.size
+  claim result
+
+  for at, record in records {
+    invariant every earlier in records[..at] { loader.has_seen(earlier) }
+
+    loader.receive(record) catch _ { return proof_only(true) }
+  }
+
+  spec before = loader
+  for record in records[..prefix_size] {
+    invariant identical(loader, before)
+
+    loader.receive(record) catch _ { return proof_only(false) }
+  }
+
+  proof_only(identical(loader, before))
+}
+
+// A query for a key's current row, or for its row at some time, never finds two.
+pub proof fn no_query_finds_two_rows(history: History, key: Text, time: Moment, i: Size, j: Size) {
+  require i < j < history.versions(key).size
+  claim not (history.versions(key)[i].end is :open and history.versions(key)[j].end is :open)
+  claim not (history.versions(key)[i].is_valid_at(time)
+    and history.versions(key)[j].is_valid_at(time))
+}

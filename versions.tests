@@ -1,0 +1,57 @@
+import ./feed { Commit, Event }
+import ./samples { city, commit, event }
+
+// Batch 1 puts Ann in Oslo, and batch 2 moves her to Rome and then to Lima.
+const log: List<Record> = [
+  :event(event(1, "ann", :insert, city("Oslo"))),
+  :commit(commit(0, 10, event_count: 1, day_number: 1)),
+  :event(Event { ..event(11, "ann", :update, city("Rome")), batch: 2 }),
+  :event(Event { ..event(12, "ann", :update, city("Lima")), batch: 2 }),
+  :commit(Commit { ..commit(10, 20, event_count: 2, day_number: 2), batch: 2 }),
+]
+
+fn loaded(records: [Record]) -> Loader {
+  var loader = Loader()
+  for record in records { loader.receive(record) }
+  loader
+}
+
+test "records are held until their batch is whole, and skipped after it's applied" {
+  var loader = Loader()
+  expect log.map(record => loader.receive(record)) == [:held, :applied, :held, :held, :applied]
+  expect log.all(record => loader.receive(record) is :skipped)
+  expect loader.history.versions("ann").map(row => row.columns) == [city("Oslo"), city("Lima")]
+}
+
+test "half a batch doesn't show in the history" {
+  expect loaded(log[..each(3, 4)]).history == loaded(log[..2]).history
+}
+
+test "a restart from any earlier record leads to the same history" {
+  stop = each(0..=5)
+  restart = each(0..=stop)
+  expect loaded(log[..stop] + log[restart..]) == loaded(log)
+}
+
+test "a lost batch is noticed, and reading again recovers" {
+  var loader = loaded(log[2..4])
+  expect loader.receive(log[4]) fails :gap(applied: 0, previous: 10)
+
+  for record in log { loader.receive(record) }
+  expect loader == loaded(log)
+}
+
+test "a lost event is noticed, and reading again recovers" {
+  var loader = loaded(log[1..2])
+  expect loader.receive(log[2]) fails :unfinished_batch(1)
+
+  for record in log { loader.receive(record) }
+  expect loader == loaded(log)
+}
+
+test "the rest of a refused batch isn't applied" {
+  var loader = loaded(log[..3])
+  damaged = Event { ..event(11, "bo", :delete), batch: 2 }
+  expect loader.receive(:event(damaged)) fails :inconsistent_batch(2)
+  expect loader.receive(log[3]) is :held and loader.receive(log[4]) is :held
+}
