@@ -1,6 +1,17 @@
-// The records of the change feed.
+// The change feed: its records, and the port that they're read through.
 
 pub module
+
+import net { Host }
+
+pub port Feed {
+  // Reads the batches that come after a position, from the log on this host. The page has at least
+  // one whole batch if there is one, unless the feed is cut off. It may also repeat older records.
+  read(host: Host, after: Position) dials host within 30s -> page(Page) | unavailable
+}
+
+// `head` is the position of the log's latest commit, even if the records stop short of it.
+pub data Page { records: List<Record>, head: Position }
 
 // A place in the log. Positions rise, but needn't be consecutive. No record is at 0, which stands
 // for the start of the log.

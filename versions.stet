@@ -3,7 +3,7 @@
 pub module
 
 import ./batch { Batch, PartialBatch }
-import ./feed { Position, Record }
+import ./feed { Feed, Page, Position, Record }
 import ./history
 import ./problem
 import ./version
@@ -23,6 +23,25 @@ pub type Outcome =
   | skipped  // It's at or below the last applied position.
   | held     // Its batch isn't whole yet.
   | applied  // It completed its batch, which is now in the history.
+
+// Where a run of reads ended.
+pub type Progress =
+  | caught_up
+  | stalled  // The log has more, but a read completed no batch. Try again later.
+
+// A read of the feed gave no page. It's safe to try again.
+pub type ReadError = unavailable | timed_out | canceled | malformed
+
+pub ReadError is Shown {
+  fn text(self) -> Text {
+    match self {
+      :unavailable => "the change feed is unavailable"
+      :timed_out => "the change feed didn't answer in time"
+      :canceled => "the read of the change feed was canceled"
+      :malformed => "the change feed's answer was malformed"
+    }
+  }
+}
 
 pub fn Loader.new() -> Loader { Loader { history: History() } }
 
@@ -59,6 +78,39 @@ pub fn Loader.receive(edit self, take record: Record) -> ignorable Outcome fails
 
   @history.apply(batch)
   :applied
+}
+
+// Reads the feed until the history has every batch that the log had at the first read. If it fails,
+// the batches that it had already applied stay applied.
+//
+//     progress = loader.catch_up(after => Feed.read("log.example.com", after))
+//
+// The caller makes the call of the port, because a package that dials a host has to be trusted with
+// all of its program's rights.
+pub fn Loader.catch_up(edit self, read_after: fn(Position) -> Feed.read) -> Progress
+    fails Problem | ReadError {
+  var page = page_of(read_after(@position()))
+  goal = page.head
+  loop {
+    decreases goal - @position()
+
+    start = @position()
+    for record in take page.records { @receive(record) }
+    if @position() >= goal { return :caught_up }
+    if @position() == start { return :stalled }
+    page = page_of(read_after(@position()))
+  }
+}
+
+fn page_of(take answer: Feed.read) -> Page fails ReadError {
+  match take answer {
+    // Part of a page is safe to use, and may be all that a slow feed ever delivers.
+    :page(page) | :cut_short(:page(page)) => page
+    :unavailable => fail :unavailable
+    :timed_out | :cut_short(_) => fail :timed_out
+    :canceled => fail :canceled
+    :malformed => fail :malformed
+  }
 }
 
 // Whether the record is at or below the last applied position, or is being held.

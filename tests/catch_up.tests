@@ -1,0 +1,76 @@
+import versions { Loader, Progress }
+import versions/feed { Feed, Page, delete, insert, update }
+import ../samples { city, day }
+
+with feed
+
+fn catch_up(edit loader: Loader) -> Progress {
+  loader.catch_up(after => Feed.read("log.example.com", after))
+}
+
+fn commit_two_batches() {
+  Feed.commit(day(1), [insert("ann", [("city", "Oslo")]), insert("bo", [("city", "Kyiv")])])
+  Feed.commit(day(2), [update("ann", [("city", "Rome")]), delete("bo")])
+}
+
+test "each read starts after the last applied position" {
+  commit_two_batches()
+  var loader = Loader()
+  expect catch_up(edit loader) == :caught_up
+  expect Feed.read.calls.map(call => call.args.after) == [0, 30]
+  expect loader.position() == Feed.head
+  expect loader.history.current("ann")?.columns == city("Rome")
+}
+
+test "an empty log is caught up with at once" {
+  var loader = Loader()
+  expect catch_up(edit loader) == :caught_up and loader == Loader()
+}
+
+test "a log that keeps growing doesn't keep the call from returning" {
+  commit_two_batches()
+  var loader = Loader()
+  progress = loader.catch_up(after => {
+    Feed.commit(day(3), [])
+    Feed.read("log.example.com", after)
+  })
+
+  expect progress == :caught_up and loader.position() == 70
+}
+
+test "a page with nothing new isn't taken for the end of the log" {
+  commit_two_batches()
+  Feed.read.answer_next(:page(Page { records: [], head: Feed.head }))
+  var loader = Loader()
+  expect catch_up(edit loader) == :stalled
+}
+
+test "a failed read says why, and can be tried again" {
+  commit_two_batches()
+  var loader = Loader()
+  Feed.read.answer_next(:unavailable)
+  expect catch_up(edit loader) fails :unavailable
+  Feed.read.answer_next(:timed_out)
+  expect catch_up(edit loader) fails :timed_out
+  Feed.read.answer_next(:malformed)
+  expect catch_up(edit loader) fails :malformed
+  Feed.read.answer_next(:canceled)
+  expect catch_up(edit loader) fails :canceled
+  expect catch_up(edit loader) == :caught_up
+}
+
+test "a page that arrives as the time runs out is still used" {
+  commit_two_batches()
+  :page(page) = Feed.read("log.example.com", 0) else panic("the fake always answers")
+  var loader = Loader()
+  expect loader.catch_up(_ => :cut_short(:page(page))) == :stalled
+  expect loader.position() == 30
+}
+
+test "a refused batch stops the loading, and keeps the batches before it" {
+  commit_two_batches()
+  Feed.commit(day(3), [update("bo", [("city", "Lima")])])
+  var loader = Loader()
+  expect catch_up(edit loader) fails :update_of_missing_key(70)
+  expect loader.position() == 60
+}
