@@ -1,0 +1,95 @@
+// Checks that each of the fake's faults really happens, and that a loader survives it.
+
+import versions { Loader, Progress }
+import versions/feed { Feed, Position, delete, insert, update }
+import ../samples { city, day }
+
+with feed
+
+// The batches are at positions 10 to 30, 40 to 70, and 80 to 90.
+fn commit_three_batches() {
+  Feed.commit(day(1), [insert("ann", [("city", "Oslo")]), insert("bo", [("city", "Kyiv")])])
+  Feed.commit(day(2), [
+    update("ann", [("city", "Rome")]),
+    update("ann", [("city", "Lima")]),
+    delete("bo"),
+  ])
+  Feed.commit(day(3), [insert("bo", [("city", "Pune")])])
+}
+
+fn positions_read(after: Position) -> List<Int> {
+  :page(page) = Feed.read("log.example.com", after) else panic("the fake always answers")
+  page.records.map(record => Int(record.position()))
+}
+
+fn catch_up(edit loader: Loader) -> Progress {
+  loader.catch_up(after => Feed.read("log.example.com", after))
+}
+
+fn loaded() -> Loader {
+  var loader = Loader()
+  expect catch_up(edit loader) == :caught_up
+  loader
+}
+
+test "with no faults, a read gives the rest of the next batch in order" {
+  commit_three_batches()
+  expect positions_read(30) == [40, 50, 60, 70]
+  expect positions_read(50) == [60, 70]
+  expect positions_read(90).is_empty()
+}
+
+test "a replay repeats the latest records, as far back as there are any" {
+  commit_three_batches()
+  Feed.replay(2)
+  expect positions_read(70) == [60, 70, 80, 90]
+  expect positions_read(40) == [30, 40, 50, 60, 70]
+  expect positions_read(90) == [80, 90]
+
+  Feed.replay(100)
+  expect positions_read(70) == [10, 20, 30, 40, 50, 60, 70, 80, 90]
+}
+
+test "reordering stays within a batch, and can give any order" {
+  commit_three_batches()
+  var orders = Set<List<Int>>()
+  for seed in 0..300 {
+    Feed.reorder(seed)
+    order = positions_read(30)
+    expect order.sorted() == [40, 50, 60, 70] and order == positions_read(30)
+    orders.add(order)
+  }
+
+  expect orders.size == 24
+}
+
+test "a stop withholds the end of its batch and all that follows" {
+  commit_three_batches()
+  Feed.stop_in(batch: 2, missing: 2)
+  expect positions_read(30) == [40, 50] and positions_read(70).is_empty()
+
+  Feed.stop_in(batch: 2, missing: 100)
+  expect positions_read(30).is_empty()
+}
+
+test "a loader isn't misled by replays or reordering" (seed: Int) {
+  commit_three_batches()
+  expected = loaded()
+  Feed.replay(each(0..10))
+  Feed.reorder(seed)
+  expect loaded() == expected
+}
+
+test "a loader waits at a stop, and finishes the batch when the feed goes on" (seed: Int) {
+  commit_three_batches()
+  expected = loaded()
+  Feed.reorder(seed)
+  Feed.stop_in(batch: 2, missing: each(1..=4))
+
+  var loader = Loader()
+  expect catch_up(edit loader) == :stalled and loader.position() == 30
+  expect loader.history.current("ann")?.columns == city("Oslo")
+
+  Feed.heal()
+  expect catch_up(edit loader) == :caught_up and loader == expected
+}
