@@ -2,6 +2,7 @@
 
 import ./feed { Commit, Event, Position, Record }
 import ./problem { Problem }
+import ./version { Stamp }
 
 // A whole batch, with its events in log order.
 pub type Batch { pub readonly commit: Commit, pub readonly events: List<Event> }
@@ -10,6 +11,8 @@ pub type Batch { pub readonly commit: Commit, pub readonly events: List<Event> }
   claim every later, event in @events {
     every earlier in 0..later { @events[earlier].position < event.position }
   }
+
+pub fn Batch.stamp(self) -> Stamp { Stamp { position: @commit.position, time: @commit.time } }
 
 // The records that have arrived so far of one batch.
 pub type PartialBatch {

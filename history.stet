@@ -11,6 +11,7 @@ pub type History {
   pub readonly position: Position = 0,  // The position of the last commit that was applied.
   timelines: Map<Text, Timeline> = Map(),
 }
+  claim every _, timeline in @timelines { timeline.is_within(@position) }
 
 pub fn History.new() -> History { History {} }
 
@@ -39,18 +40,35 @@ pub fn History.as_of(self, key: Str, time: Moment) -> read Version? {
   if latest.is_valid_at(time) { latest } else { none }
 }
 
+// The versions that were opened or closed after this position, which are the rows that a table
+// saved at that position needs. Each key's are oldest first. It looks at every key, so call it once
+// for each save, and not for each record.
+pub fn History.changed_after(self, position: Position) -> List<Version> {
+  claim every row in result { row.last_change().position > position }
+  claim every key: Text {
+    every version in @versions(key) {
+      if version.last_change().position > position { result.has(version) }
+    }
+  }
+
+  var rows = List<Version>()
+  for _, timeline in @timelines { rows.extend(timeline.changed_after(position)) }
+  rows
+}
+
 // Applies the batch that follows the last one, either whole or not at all.
 internal fn History.apply(edit self, batch: Batch) fails Problem {
   claim if fails { identical(self, old self) }
   claim if succeeds { @is_next(old self, batch) }
-  claim if old @position == batch.commit.previous and (old self).suits(batch) { succeeds }
+  claim if (old self).suits(batch) { succeeds }
 
   commit = batch.commit
   if commit.previous != @position { fail :gap(applied: @position, previous: commit.previous) }
 
   // Everything that can be refused is worked out before anything is changed.
   changed = @changed_rows(batch)
-  stamp = Stamp { position: commit.position, time: commit.time }
+  stamp = batch.stamp()
+  @position = commit.position
   for key, row in changed {
     invariant every other: Text {
       if changed.has(other) and not _rest.has(other) {
@@ -63,8 +81,6 @@ internal fn History.apply(edit self, batch: Batch) fails Problem {
 
     @timelines.get_or_insert(key, Timeline()).change(key, row, stamp)
   }
-
-  @position = commit.position
 }
 
 // The new row of each key that the batch leaves different, which is none for a deleted key.
@@ -85,21 +101,24 @@ fn History.changed_rows(self, batch: Batch) -> Map<Text, Columns?> fails Problem
     row = net_row(before, events)
     if row == before { continue }
 
-    time = batch.commit.time
-    if not @can_change_at(key, time) { fail :time_went_back(batch: batch.commit.batch, key) }
+    if not @can_change_at(key, batch.stamp()) {
+      fail :time_went_back(batch: batch.commit.batch, key)
+    }
+
     changed[key] = row
   }
 
   changed
 }
 
-fn History.can_change_at(self, key: Str, time: Moment) -> Bool {
-  @timelines.get(key) is not some(timeline) or timeline.can_change_at(time)
+fn History.can_change_at(self, key: Str, stamp: Stamp) -> Bool {
+  @timelines.get(key) is not some(timeline) or timeline.can_change_at(stamp)
 }
 
-// No event updates a missing row, or is dated before its key's last change.
+// The batch comes next, and no event updates a missing row or is dated before its key's last
+// change.
 internal spec fn History.suits(self, batch: Batch) -> Bool {
-  every event in batch.events {
+  @position == batch.commit.previous and every event in batch.events {
     versions = @versions(event.key)
     not updates_missing_row(open_row(versions) is not none, events_of(batch, event.key))
       and every version in versions { version.last_change().time <= batch.commit.time }
@@ -111,7 +130,7 @@ spec fn History.is_planned(self, batch: Batch, changed: Map<Text, Columns?>, key
   row = changed.get(key) else return is_net_row(before, events_of(batch, key), before)
   is_net_row(before, events_of(batch, key), row)
     and row != before
-    and @can_change_at(key, batch.commit.time)
+    and @can_change_at(key, batch.stamp())
 }
 
 // Whether this history is what the batch makes of the one before it.

@@ -89,3 +89,13 @@ test "a batch that doesn't follow the last one is refused" {
   expect history.apply(batch_after(20, 5, [])) fails :gap(applied: 10, previous: 20)
   expect history.apply(batch_after(5, 5, [])) fails :gap(applied: 10, previous: 5)
 }
+
+test "the rows to save are those that were opened or closed since the last save" {
+  var history = ann_in_oslo()
+  history.commit(5, [event(11, "ann", :update, city("Rome")), event(12, "bo", :insert)])
+  history.commit(7, [event(21, "ann", :delete)])
+  ann = history.versions("ann")
+  expect history.changed_after(each(0, 10)) == ann + history.versions("bo")
+  expect history.changed_after(20) == [ann[1]]
+  expect history.changed_after(30).is_empty()
+}

@@ -1,6 +1,6 @@
 // The versions of one key.
 
-import ./feed { Columns }
+import ./feed { Columns, Position }
 import ./version { Stamp, Version }
 
 // The versions are oldest first.
@@ -14,14 +14,29 @@ pub fn Timeline.current(self) -> read Version? {
   if last.end is :open { last } else { none }
 }
 
-// Whether a change at this time would leave the versions in sequence.
-pub fn Timeline.can_change_at(self, time: Moment) -> Bool {
-  @versions.last() is not some(last) or last.last_change().time <= time
+// The versions that were opened or closed after this position.
+pub fn Timeline.changed_after(self, position: Position) -> [Version] {
+  claim every version in result { version.last_change().position > position }
+  claim every version in @versions[..@versions.size - result.size] {
+    version.last_change().position <= position
+  }
+
+  @versions[@versions.partition_point(version => version.last_change().position <= position)..]
+}
+
+// Whether no version was opened or closed after this position.
+pub fn Timeline.is_within(self, position: Position) -> Bool {
+  @versions.last() is not some(last) or last.last_change().position <= position
+}
+
+// Whether a change at this stamp would leave the versions in sequence.
+pub fn Timeline.can_change_at(self, stamp: Stamp) -> Bool {
+  @versions.last() is not some(last) or last.last_change().is_no_later_than(stamp)
 }
 
 // Closes the open version, if there is one, and opens one for the new row. No row means a delete.
 pub fn Timeline.change(edit self, key: Str, take row: Columns?, stamp: Stamp) {
-  proved require @can_change_at(stamp.time)
+  proved require @can_change_at(stamp)
   claim is_one_change(old @versions, @versions, key, stamp)
   claim identical(open_row(@versions), old row)
 
@@ -35,9 +50,9 @@ pub fn Timeline.change(edit self, key: Str, take row: Columns?, stamp: Stamp) {
 // No version ends before it starts, and each has ended by the time that any later one starts.
 pub spec fn are_in_sequence(versions: [Version]) -> Bool {
   every later, version in versions {
-    (version.closed() is not some(own_end) or version.start.time <= own_end.time)
+    (version.closed() is not some(own_end) or version.start.is_no_later_than(own_end))
       and every earlier in 0..later {
-        versions[earlier].closed() is some(end) and end.time <= version.start.time
+        versions[earlier].closed() is some(end) and end.is_no_later_than(version.start)
       }
   }
 }

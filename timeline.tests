@@ -43,8 +43,9 @@ test "a version is valid from its start until just before its end" {
 
 test "a key can change at the time of its last change, but not before it" {
   var timeline = moved_once()
-  expect timeline.can_change_at(day(5)) and not timeline.can_change_at(day(5) - 1us)
+  expect timeline.can_change_at(stamp(30, 5))
+    and not timeline.can_change_at(Stamp { position: 30, time: day(5) - 1us })
 
   timeline.change("ann", none, stamp(30, 7))
-  expect timeline.can_change_at(day(7)) and not timeline.can_change_at(day(6))
+  expect timeline.can_change_at(stamp(40, 7)) and not timeline.can_change_at(stamp(40, 6))
 }

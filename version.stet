@@ -5,6 +5,10 @@ import ./feed { Columns, Position }
 // The log position and the time of the commit that opened or closed a version.
 pub data Stamp { position: Position, time: Moment }
 
+internal fn Stamp.is_no_later_than(self, other: Stamp) -> Bool {
+  @position <= other.position and @time <= other.time
+}
+
 pub type End = open | replaced(Stamp) | deleted(Stamp)
 
 // What a key's row held from the time of its start until just before that of its end. The key and
