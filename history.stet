@@ -13,7 +13,38 @@ pub type History {
 }
   claim every _, timeline in @timelines { timeline.is_within(@position) }
 
+// Why a key's saved rows can't be restored.
+pub type RestoreError =
+  // They overlap, or the latest one is missing.
+  | broken_sequence(key: Text)
+  // One is newer than the saved position, so its events would be applied twice.
+  | ahead_of_position(key: Text)
+
+pub RestoreError is Shown {
+  fn text(self) -> Text {
+    match self {
+      :broken_sequence(key) => "the saved versions of {key} overlap, or lack the latest one"
+      :ahead_of_position(key) => "a saved version of {key} is newer than the saved position"
+    }
+  }
+}
+
 pub fn History.new() -> History { History {} }
+
+// Rebuilds a history from a saved table, whose rows may be in any order. To go on loading, each
+// key's latest version is enough, and then the history has none of its earlier ones.
+pub fn History.restore(position: Position, rows: [Version]) -> History fails RestoreError {
+  claim if succeeds { result.position == position }
+
+  var timelines = Map<Text, Timeline>()
+  for key, saved in take rows.group_by(row => row.key) {
+    timeline = Timeline.restore(saved) else fail :broken_sequence(key)
+    if not timeline.is_within(position) { fail :ahead_of_position(key) }
+    timelines[key] = timeline
+  }
+
+  History { position, timelines }
+}
 
 // A key's versions, oldest first.
 pub fn History.versions(self, key: Str) -> [Version] {

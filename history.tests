@@ -99,3 +99,49 @@ test "the rows to save are those that were opened or closed since the last save"
   expect history.changed_after(20) == [ann[1]]
   expect history.changed_after(30).is_empty()
 }
+
+// Ann's versions are from days 3 to 5, 5 to 7 and 9 onward.
+fn ann_deleted_and_back() -> History {
+  var history = ann_in_oslo()
+  history.commit(5, [event(11, "ann", :update, city("Rome")), event(12, "bo", :insert)])
+  history.commit(7, [event(21, "ann", :delete)])
+  history.commit(9, [event(31, "ann", :insert, city("Lima"))])
+  history
+}
+
+test "a history is restored from its rows in any order" {
+  history = ann_deleted_and_back()
+  var rows = history.changed_after(0)
+  rows.swap(each(0..4), each(0..4))
+  expect History.restore(40, rows) == history
+}
+
+test "a key's latest version is enough to go on loading" {
+  var whole = ann_deleted_and_back()
+  var trimmed = History.restore(40, whole.versions("ann")[2..])
+  update = [event(41, "ann", :update, city("Pune"))]
+  whole.commit(10, update)
+  trimmed.commit(10, update)
+  expect trimmed.changed_after(40) == whole.changed_after(40)
+}
+
+test "rows that are newer than the saved position are refused" {
+  ann = ann_deleted_and_back().versions("ann").list()
+  expect History.restore(39, ann) fails :ahead_of_position("ann")
+  expect History.restore(29, ann[..2]) fails :ahead_of_position("ann")
+}
+
+test "rows that no run of batches could leave are refused" {
+  [oslo, rome, lima] = ann_deleted_and_back().versions("ann").list() else panic("there are three")
+  broken: List<List<Version>> = [
+    [oslo],  // Its replacement is missing.
+    [lima, lima],
+    [rome, rome],
+    [Version { ..rome, end: :open }, lima],
+    [rome, Version { ..lima, start: stamp(40, 6) }],    // It starts before the other ends.
+    [Version { ..rome, end: :deleted(stamp(30, 4)) }],  // It ends before it starts.
+    [Version { ..rome, end: :deleted(rome.start) }],
+  ]
+
+  expect History.restore(40, broken[each(0..broken.size)]) fails :broken_sequence("ann")
+}

@@ -9,6 +9,27 @@ pub type Timeline { pub readonly versions: List<Version> = [] }
 
 pub fn Timeline.new() -> Timeline { Timeline {} }
 
+// Rebuilds a timeline from saved versions, or returns none if no run of batches could leave them.
+// Older versions may be left out.
+pub fn Timeline.restore(take saved: List<Version>) -> Timeline? {
+  claim if result is some(timeline) { is_permutation(timeline.versions, old saved) }
+
+  var versions = saved
+  versions.sort_by_int(version => version.start.position)
+  for at, version in versions {
+    invariant are_in_sequence(versions[..at])
+
+    if version.closed() is some(end) and not version.start.is_before(end) { return none }
+    if at > 0 and not (try versions[at - 1].closed()).is_no_later_than(version.start) {
+      return none
+    }
+  }
+
+  // Without the version that replaced it, the key would seem to have been deleted.
+  if versions.last() is some(last) and last.end is :replaced(_) { return none }
+  Timeline { versions }
+}
+
 pub fn Timeline.current(self) -> read Version? {
   last = try @versions.last()
   if last.end is :open { last } else { none }

@@ -9,6 +9,11 @@ internal fn Stamp.is_no_later_than(self, other: Stamp) -> Bool {
   @position <= other.position and @time <= other.time
 }
 
+// Two commits may have the same time, but not the same position.
+internal fn Stamp.is_before(self, other: Stamp) -> Bool {
+  @position < other.position and @time <= other.time
+}
+
 pub type End = open | replaced(Stamp) | deleted(Stamp)
 
 // What a key's row held from the time of its start until just before that of its end. The key and

@@ -13,6 +13,7 @@ pub type Version = version.Version
 pub type Stamp = version.Stamp
 pub type End = version.End
 pub type Problem = problem.Problem
+pub type RestoreError = history.RestoreError
 
 // Keeps a history up to date. It holds the records of a batch back until all of them have arrived.
 pub type Loader { pub readonly history: History, pending: PartialBatch = PartialBatch() }
@@ -44,6 +45,9 @@ pub ReadError is Shown {
 }
 
 pub fn Loader.new() -> Loader { Loader { history: History() } }
+
+// Goes on from a history, such as one that `History.restore` made after a restart.
+pub fn Loader.resume(take saved: History) -> Loader { Loader { history: saved } }
 
 // The position of the last commit that was applied. Read the feed from after it.
 pub fn Loader.position(self) -> Position { @history.position }
