@@ -3,6 +3,7 @@
 
 import net { Host }
 import random
+import sim
 
 // What an event does, before the log gives it a position and a batch.
 pub data Change { key: Text, operation: Operation, columns: Columns }
@@ -74,6 +75,8 @@ pub fn FakeFeed.heal(edit self) { @faults = Faults {} }
 pub FakeFeed is Feed {
   // A page has just one new batch, so that a loader has to keep reading.
   fn read(self, _host: Host, after: Position) -> Feed.read {
+    if sim.should_fail("the feed is unavailable") { return :unavailable }
+
     next = @batches.partition_point(batch => batch.end <= after)
     fresh = @delivered(next).filter(record => record.position() > after)
     :page(Page { records: @repeats(next, after) + fresh, head: @head })

@@ -1,4 +1,4 @@
-import ./feed { Commit, Event }
+import ./feed { Commit, Event, Operation }
 import ./samples { city, commit, event }
 
 // Batch 1 puts Ann in Oslo, and batch 2 moves her to Rome and then to Lima.
@@ -54,4 +54,41 @@ test "the rest of a refused batch isn't applied" {
   damaged = Event { ..event(11, "bo", :delete), batch: 2 }
   expect loader.receive(:event(damaged)) fails :inconsistent_batch(2)
   expect loader.receive(log[3]) is :held and loader.receive(log[4]) is :held
+}
+
+// Small numbers, so that records often share a position or a batch, and sometimes form a whole one.
+type Small = Int where 0 <= it <= 3
+
+type Noise =
+  | event(position: Small, batch: Bool, key: Bool, operation: Operation)
+  | commit(previous: Small, step: Small, batch: Bool, event_count: Small, day_number: Small)
+
+fn Noise.record(self, base: Position) -> Record {
+  match self {
+    :event(position, batch, key, operation) => :event(Event {
+      ..event(base + position + 1, "{key}", operation, city("{position}")),
+      batch: Int(batch),
+    })
+    :commit(previous, step, batch, event_count, day_number) => :commit(Commit {
+      ..commit(base + previous, base + previous + step + 1, event_count, day_number),
+      batch: Int(batch),
+    })
+  }
+}
+
+test "whatever a broken feed sends, the history can be saved and restored" (noise: List<Noise>) {
+  var loader = Loader()
+  for each_noise in noise {
+    _ = loader.receive(each_noise.record(loader.position())) catch _ { continue }
+  }
+
+  expect History.restore(loader.position(), loader.history.changed_after(0)) == loader.history
+}
+
+test "a refusal's message says where to look" {
+  expect "{Problem.update_of_missing_key(7)}" == "the event at 7 updates a key that doesn't exist"
+  expect "{Problem.unfinished_batch(3)}" == "another batch began before batch 3 was whole"
+  expect "{Problem.inconsistent_batch(3)}" == "the records of batch 3 contradict each other"
+  expect "{Problem.gap(10, 20)}" == "a batch follows position 20, but the history is at 10"
+  expect "{Problem.time_went_back(3, "ann")}" == "batch 3 is dated before the last change to ann"
 }

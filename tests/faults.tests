@@ -1,6 +1,7 @@
 // Checks that each of the fake's faults really happens, and that a loader survives it.
 
-import versions { Loader, Progress }
+import tasks
+import versions { Loader, Progress, ReadError }
 import versions/feed { Feed, Position, delete, insert, update }
 import ../samples { city, day }
 
@@ -92,4 +93,26 @@ test "a loader waits at a stop, and finishes the batch when the feed goes on" (s
 
   Feed.heal()
   expect catch_up(edit loader) == :caught_up and loader == expected
+}
+
+test "reads that are lost or late change nothing in the end" {
+  commit_three_batches()
+  expected = loaded()
+  Feed.replay(3)
+  Feed.reorder(1)
+
+  var loader = Loader()
+  simulate(() => {
+    _ = catch_up(edit loader) catch ReadError(_) { return }
+  })
+
+  expect catch_up(edit loader) == :caught_up and loader == expected
+}
+
+test "loaders in several tasks can read one fake at the same time" {
+  commit_three_batches()
+  expected = loaded()
+  simulate(only: [], () => {
+    expect tasks.map_index(3, _ => loaded()).all(loader => loader == expected)
+  })
 }
