@@ -1,0 +1,83 @@
+// Loads a small customer feed, saves the table, restarts, and loads the rest.
+
+import net { Host }
+import versions { History, Loader, Version }
+import versions/feed { Columns, Commit, Event, Feed, Operation, Page, Position, Record }
+
+// This is the part that a real loader keeps. The caller saves the rows and `loader.position()` in
+// one transaction.
+fn load(edit loader: Loader, saved_position: Position) -> List<Version> {
+  if loader.catch_up(after => Feed.read("log.example.com", after)) is :stalled {
+    Console.print("The feed stopped in the middle of a batch.")
+  }
+
+  loader.history.changed_after(saved_position)
+}
+
+fn main() {
+  log = sample_log()
+
+  var loader = Loader()
+  saved_rows = with Feed = SampleFeed { records: log[..5] } { load(edit loader, 0) }
+  saved_position = loader.position()
+  print_rows("Rows to save at position {saved_position}:", saved_rows)
+
+  Console.print("\nAfter a restart, the feed replays from its beginning.")
+  loader = Loader.resume(History.restore(saved_position, saved_rows))
+  changed_rows = with Feed = SampleFeed { records: log } { load(edit loader, saved_position) }
+  print_rows("Rows to save at position {loader.position()}:", changed_rows)
+}
+
+fn print_rows(title: Str, rows: [Version]) {
+  Console.print(title)
+  for row in rows {
+    end = match row.end {
+      :open => "onward"
+      :replaced(stamp) => "to {date(stamp.time)}"
+      :deleted(stamp) => "to {date(stamp.time)}, deleted"
+    }
+
+    columns = row.columns.map((name, value) => "{name}={value else "null"}").join(" ")
+    Console.print("  {row.key.pad_end(4)} {columns.pad_end(22)} {date(row.start.time)} {end}")
+  }
+}
+
+fn date(time: Moment) -> Text { "{time}"[..10] }
+
+// A real provider would ask the host for the records after the position. This one sends all that it
+// has on every read.
+type SampleFeed { records: List<Record> }
+
+SampleFeed is Feed {
+  fn read(self, _host: Host, _after: Position) -> Feed.read {
+    :page(Page { records: @records, head: 9 })
+  }
+}
+
+// The second batch is out of order. It moves Ann twice, deletes Bo, and adds Cy just to delete her.
+fn sample_log() -> List<Record> {
+  new_year = Moment.from_seconds(1_798_761_600)
+  [
+    event(1, 1, "ann", :insert, [("city", "Oslo"), ("tier", "gold")]),
+    event(2, 1, "bo", :insert, [("city", "Kyiv"), ("tier", "basic")]),
+    :commit(Commit { position: 3, batch: 1, previous: 0, event_count: 2, time: new_year }),
+    event(5, 2, "ann", :update, [("city", "Lima")]),
+    event(4, 2, "ann", :update, [("city", "Rome")]),
+    :commit(Commit { position: 9, batch: 2, previous: 3, event_count: 5, time: new_year + 96h }),
+    event(7, 2, "cy", :delete, []),
+    event(6, 2, "cy", :insert, [("city", "Pune")]),
+    event(8, 2, "bo", :delete, []),
+  ]
+}
+
+fn event(
+  position: Position,
+  batch: Int,
+  key: Str,
+  operation: Operation,
+  values: [(Str, Str)],
+) -> Record {
+  var columns = Columns()
+  for (name, value) in values { columns[name] = value }
+  :event(Event { position, batch, key, operation, columns })
+}
