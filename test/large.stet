@@ -1,0 +1,88 @@
+// Loads feeds that are large in each way that could make a step quadratic.
+
+import versions { History, Loader }
+import versions/feed { Columns, Commit, Event, Operation }
+
+data Shape { name: Text, batch_count: Int, batch_size: Size, key_count: Int, version_count: Int }
+data Mismatch { shape: Text }
+
+// Each key is inserted once and then updated in turn. Each batch arrives backward.
+fn load(shape: Shape) -> Loader {
+  var loader = Loader()
+  for batch in 0..shape.batch_count {
+    previous = loader.position()
+    position = previous + shape.batch_size + 1
+    time = Moment.from_seconds(batch)
+    loader.receive(:commit(Commit {
+      position,
+      batch,
+      previous,
+      event_count: shape.batch_size,
+      time,
+    }))
+
+    for offset in reverse 0..shape.batch_size {
+      number = batch * shape.batch_size + offset
+      key = "customer-{number % shape.key_count}"
+      operation: Operation = if number < shape.key_count { :insert } else { :update }
+      var columns = Columns()
+      columns["orders"] = "{number}"
+      loader.receive(:event(Event {
+        position: previous + offset + 1,
+        batch,
+        key,
+        operation,
+        columns,
+      }))
+    }
+  }
+
+  loader
+}
+
+fn check(shape: Shape) {
+  started = Clock.monotonic()
+  loader = load(shape)
+  rows = loader.history.changed_after(0)
+  is_right = rows.size == shape.version_count
+    and rows.count(row => row.end is :open) == shape.key_count
+    and History.restore(loader.position(), rows) == loader.history
+
+  if not is_right { fail Mismatch { shape: shape.name } }
+  Console.print("{shape.name}: {Clock.monotonic() - started}")
+}
+
+fn main() {
+  n = 1_000_000
+  check(Shape {
+    name: "one batch of many keys",
+    batch_count: 1,
+    batch_size: n,
+    key_count: n,
+    version_count: n,
+  })
+
+  check(Shape {
+    name: "one batch of one key",
+    batch_count: 1,
+    batch_size: n,
+    key_count: 1,
+    version_count: 1,
+  })
+
+  check(Shape {
+    name: "many batches of one key",
+    batch_count: n,
+    batch_size: 1,
+    key_count: 1,
+    version_count: n,
+  })
+
+  check(Shape {
+    name: "many batches of many keys",
+    batch_count: n / 100,
+    batch_size: 100,
+    key_count: n / 10,
+    version_count: n,
+  })
+}
