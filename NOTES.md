@@ -13,3 +13,14 @@ The spec leaves these open. Each says what the package does today.
 3. A batch gives a key at most one new version, which equals applying that batch's changes in log order. An insert and then a delete leave nothing.
 4. A batch is applied whole or not at all, and none is passed over.
 5. The past isn't rewritten. A closed version never changes, and an open one can only be closed.
+
+## Other rules
+- All of a batch's versions take its commit's time. A version is valid from its start until just before its end.
+- If two batches with the same time change a key, both versions are kept, and the earlier one is valid at no time.
+- A batch that leaves a key's row as it was makes no version, even if it deleted the key and inserted it again.
+- A null column differs from an absent one, and the order of columns doesn't matter.
+- A record at or below the last applied position is skipped without a look at what it holds.
+- After a refusal, the records that were being held are dropped, so their batch has to be read again.
+- A feed whose latest commit is behind the history, as a lagging replica's is, counts as caught up.
+- A read has 30 seconds. Part of a page that arrives as they run out is still used.
+- `History.restore` refuses rows that overlap, rows that are newer than the saved position, and a key whose latest row says that it was replaced.

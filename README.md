@@ -1,2 +1,81 @@
 # versions
-A Stet package that turns a change-capture feed into dated dimension versions.
+A Stet package that turns a change-capture feed into dimension versions. For each key that a batch changes, it closes the open version and opens the next, or marks it as deleted. It skips events that it has already applied, and collapses a batch's changes to one key into one net version.
+
+## Using it
+Add it with `stet add PATH/TO/THIS/FOLDER acme/versions`. It needs no grants.
+
+```stet
+import acme/versions { History, Loader, Version }
+import acme/versions/feed { Feed, Position }
+
+// Takes your table as it was saved, and returns the rows to write and the position to save with
+// them. For a new table, pass 0 and no rows.
+fn refresh(saved_position: Position, saved_rows: [Version]) -> (List<Version>, Position) {
+  var loader = Loader.resume(History.restore(saved_position, saved_rows))
+  if loader.catch_up(after => Feed.read("log.example.com", after)) is :stalled {
+    Log.line("the feed stopped early, so the rest waits for the next run")
+  }
+
+  (loader.history.changed_after(saved_position), loader.position())
+}
+```
+
+Write the rows and the position **in one transaction**, replacing any row that has the same `key` and `start.position`. A loader that keeps running can call `catch_up` again, with no need to restore.
+
+You provide the `Feed` port, whose one operation dials your log's host and returns a page of records. [demo/main.stet](demo/main.stet) is a whole program with a provider, which `stet build demo/main.stet` builds.
+
+| Call | What it does |
+|-|-|
+| `Loader()`, `Loader.resume(history)` | Starts at the log's beginning, or from a history. |
+| `loader.catch_up(read_after)` | Reads until it has all that the log had at the first read, or a read completes no batch. |
+| `loader.receive(record)` | Takes in one record, for a feed that is pushed to you. |
+| `history.current(key)`, `as_of(key, time)`, `versions(key)` | Looks up a key's open version, its version at some time, or all of them. |
+| `history.changed_after(position)` | Lists the versions that were opened or closed since then. With 0, it's the whole table. |
+| `History.restore(position, rows)` | Rebuilds a history. Each key's latest row is enough, even if that one is deleted. |
+
+A `Version` has a `key`, its `columns`, a `start` and an `end`, which is `:open`, `:replaced(stamp)` or `:deleted(stamp)`. A start or a stamp is a commit's position and time. The history is kept in memory.
+
+## The feed
+- An `Event` has a log position, a batch id, a key, an operation and columns, whose values are text or null. An insert has the whole row, and an update has just what changed.
+- Each batch also has a `Commit`, with its time, its number of events and the position of the commit before it. A batch is held back until its commit and all of its events have arrived.
+- Batches come in log order. Records may be repeated, or reordered within their batch.
+
+A batch is refused with a `Problem` if the feed has lost or contradicted something, if it updates a key that doesn't exist, or if it's dated before the last change to a key that it changes. Earlier batches stay applied. To try again, read from `loader.position()`.
+
+## Testing your loader
+A test that says `with feed` gets a fake feed. Its faults can be combined.
+
+```stet
+import acme/versions/feed { insert, update }
+
+test "half a batch is never saved" with feed {
+  Feed.commit(Moment.from_seconds(100), [insert("ann", [("city", "Oslo"), ("tier", "gold")])])
+  move = Feed.commit(Moment.from_seconds(200), [update("ann", [("city", "Rome")])])
+  Feed.replay(5)  // Each read repeats up to five old records.
+  Feed.reorder(seed: 1)  // Each batch is shuffled.
+  Feed.stop_in(move)  // The feed ends in the middle of this batch.
+
+  (rows, position) = refresh(0, [])
+  expect rows.map(row => row.columns["city"]) == ["Oslo"]
+
+  Feed.heal()
+  (changed, _) = refresh(position, rows)
+  expect changed.map(row => row.columns["city"]) == ["Oslo", "Rome"]
+}
+```
+
+There's also `delete(key)`. Inside `simulate`, the fake is sometimes unavailable too.
+
+## What's proved
+These hold for any records that `receive` is given, whenever the call doesn't panic.
+- A record at or below the last applied position changes nothing. After records have been accepted, replaying any prefix of them changes nothing, even in the middle of a batch.
+- A key has at most one open version, and no two of its versions are valid at the same time. That holds for a restored history too.
+- A batch gives a key at most one new version. The key's row is then what applying that batch's events in log order gives, column by column. If that's the row that it had, its versions are untouched.
+- The history changes only by a whole batch, which has as many events as its commit says and follows the last one applied. A refused batch leaves it as it was.
+- A closed version never changes, and an open one is only closed, at its batch's commit.
+- `as_of` finds the version that's valid at a time, if there is one. `changed_after` leaves out no version that has changed.
+
+## What's only tested
+That a well-formed feed is never refused, that `restore` gives back the history that was saved, the reading loop in `catch_up`, and the fakes. A loader that faces replays, reordering, stops and restarts is compared with a model that takes snapshots of the source table. A script loads a million events, in one batch and in many, in a few seconds each.
+
+That a record's position is above 0, and a commit's is above its `previous`, is checked at run time when the record is built.
