@@ -101,7 +101,7 @@ pub fn Loader.catch_up(edit self, read_after: fn(Position) -> Feed.read) -> Prog
     start = @position()
     for record in take page.records { @receive(record) }
     if @position() >= goal { return :caught_up }
-    if @position() == start { return :stalled }
+    if @position() <= start { return :stalled }
     page = page_of(read_after(@position()))
   }
 }

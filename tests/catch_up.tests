@@ -45,6 +45,14 @@ test "a page with nothing new isn't taken for the end of the log" {
   expect catch_up(edit loader) == :stalled
 }
 
+test "a replica that lags behind the history has nothing to add" {
+  commit_two_batches()
+  var loader = Loader()
+  expect catch_up(edit loader) == :caught_up
+  Feed.read.answer_next(:page(Page { records: [], head: 30 }))
+  expect catch_up(edit loader) == :caught_up and loader.position() == 60
+}
+
 test "a failed read says why, and can be tried again" {
   commit_two_batches()
   var loader = Loader()
