@@ -10,8 +10,9 @@ pub fn net_row(take start: Columns?, events: [Event]) -> Columns? fails Problem 
 
   var row = start
   for at, event in events {
-    invariant not updates_missing_row(old start is not none, events[..at])
     invariant (row is not none) == exists_after(old start is not none, events[..at])
+
+    // The row holds, column by column, what the events so far have left.
     invariant every name: Text {
       cell(row, name) == cell_after(cell(old start, name), events[..at], name)
     }

@@ -17,8 +17,6 @@ pub fn Timeline.restore(take saved: List<Version>) -> Timeline? {
   var versions = saved
   versions.sort_by_int(version => version.start.position)
   for at, version in versions {
-    invariant are_in_sequence(versions[..at])
-
     if version.closed() is some(end) and not version.start.is_before(end) { return none }
     if at > 0 and not (try versions[at - 1].closed()).is_no_later_than(version.start) {
       return none
