@@ -7,6 +7,7 @@ import ./version { Stamp }
 // A whole batch, with its events in log order.
 pub type Batch { pub readonly commit: Commit, pub readonly events: List<Event> }
   claim @events.size == @commit.event_count
+  claim every event in @events { event.batch == @commit.batch }
   claim every event in @events { @commit.previous < event.position < @commit.position }
   claim every later, event in @events {
     every earlier in 0..later { @events[earlier].position < event.position }
@@ -20,7 +21,9 @@ pub type PartialBatch {
   pub readonly events: Map<Position, Event> = Map(),
   pub readonly commit: Commit? = none,
 }
-  claim every position, event in @events { event.position == position }
+  claim every position, event in @events { event.position == position and @id == event.batch }
+  claim if @commit is some(commit) { @id == commit.batch }
+  claim (@id is none) == (@events.is_empty() and @commit is none)
 
 pub fn PartialBatch.new() -> PartialBatch { PartialBatch {} }
 
