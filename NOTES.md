@@ -6,6 +6,7 @@ The spec leaves these open. Each says what the package does today.
 - **How is a delete marked?** It closes the key's open version and marks that version as deleted. There's no tombstone row, so a deleted key has no open version.
 - **What if the log's clock goes back?** A batch is refused if it would date a key's change before that key's last one, since the versions would overlap. The package never makes up a date, so loading stops there until the caller corrects the commit's time. One date far in the future has the same effect on the keys that it touched.
 - **Should an insert of a key that exists, or a delete of one that doesn't, be refused?** Both are accepted, since each has one meaning: the insert replaces the whole row, and the delete does nothing. An update of a key that doesn't exist is refused, since its other columns are unknown.
+- **Can a table be seeded with rows from before the log began?** Not at position 0. No commit is there, and `changed_after(0)` would leave such a row out of the whole table, so `History.restore` refuses it. Stamp a snapshot's rows with the commit that it was taken at, or feed them in as a first batch.
 
 ## Rules that must always hold
 1. No event is applied twice. One at or below the last applied position is skipped, so replaying any prefix of the feed changes nothing.
@@ -23,4 +24,4 @@ The spec leaves these open. Each says what the package does today.
 - After a refusal, the records that were being held are dropped, so their batch has to be read again.
 - A feed whose latest commit is behind the history, as a lagging replica's is, counts as caught up.
 - A read has 30 seconds. Part of a page that arrives as they run out is still used.
-- `History.restore` refuses rows that overlap, rows that are newer than the saved position, and a key whose latest row says that it was replaced.
+- `History.restore` refuses rows that overlap, rows that are newer than the saved position or start at position 0, and a key whose latest row says that it was replaced.

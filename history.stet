@@ -19,12 +19,15 @@ pub type RestoreError =
   | broken_sequence(key: Text)
   // One is newer than the saved position, so its events would be applied twice.
   | ahead_of_position(key: Text)
+  // One starts at position 0, where no commit is, so `changed_after(0)` would leave it out.
+  | starts_at_zero(key: Text)
 
 pub RestoreError is Shown {
   fn text(self) -> Text {
     match self {
       :broken_sequence(key) => "the saved versions of {key} overlap, or lack the latest one"
       :ahead_of_position(key) => "a saved version of {key} is newer than the saved position"
+      :starts_at_zero(key) => "a saved version of {key} starts at position 0, where no commit is"
     }
   }
 }
@@ -38,6 +41,7 @@ pub fn History.restore(position: Position, rows: [Version]) -> History fails Res
 
   var timelines = Map<Text, Timeline>()
   for key, saved in take rows.group_by(row => row.key) {
+    if saved.any(row => row.start.position == 0) { fail :starts_at_zero(key) }
     timeline = Timeline.restore(saved) else fail :broken_sequence(key)
     if not timeline.is_within(position) { fail :ahead_of_position(key) }
     timelines[key] = timeline

@@ -145,3 +145,20 @@ test "rows that no run of batches could leave are refused" {
 
   expect History.restore(40, broken[each(0..broken.size)]) fails :broken_sequence("ann")
 }
+
+test "a row at position 0 is refused, since the whole table would leave it out" {
+  row = Version { key: "ann", columns: city("Oslo"), start: stamp(0, 1) }
+  expect History.restore(each(0, 10), [row]) fails :starts_at_zero("ann")
+
+  first = Version { ..row, start: stamp(1, 1) }
+  expect History.restore(1, [first]).changed_after(0) == [first]
+}
+
+test "a refusal to restore names the key" {
+  expect "{RestoreError.broken_sequence("ann")}"
+    == "the saved versions of ann overlap, or lack the latest one"
+  expect "{RestoreError.ahead_of_position("ann")}"
+    == "a saved version of ann is newer than the saved position"
+  expect "{RestoreError.starts_at_zero("ann")}"
+    == "a saved version of ann starts at position 0, where no commit is"
+}
