@@ -12,6 +12,9 @@ pub type History {
   timelines: Map<Text, Timeline> = Map(),
 }
   claim every _, timeline in @timelines { timeline.is_within(@position) }
+  claim every key, timeline in @timelines {
+    every version in timeline.versions { version.key == key and version.start.position > 0 }
+  }
 
 // Why a key's saved rows can't be restored.
 pub type RestoreError =

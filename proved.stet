@@ -36,3 +36,10 @@ pub proof fn no_query_finds_two_rows(history: History, key: Text, time: Moment, 
   claim not (history.versions(key)[i].is_valid_at(time)
     and history.versions(key)[j].is_valid_at(time))
 }
+
+// No two versions have the same key and start position, so saving one never overwrites another.
+pub proof fn no_row_overwrites_another(history: History, a: Text, i: Size, b: Text, j: Size) {
+  require i < history.versions(a).size, j < history.versions(b).size, a != b or i != j
+  claim history.versions(a)[i].key != history.versions(b)[j].key
+    or history.versions(a)[i].start.position != history.versions(b)[j].start.position
+}

@@ -6,6 +6,7 @@ import ./version { Stamp, Version }
 // The versions are oldest first.
 pub type Timeline { pub readonly versions: List<Version> = [] }
   claim are_in_sequence(@versions)
+  claim if @versions.last() is some(last) { last.end is not :replaced(_) }
 
 pub fn Timeline.new() -> Timeline { Timeline {} }
 
@@ -50,7 +51,7 @@ pub fn Timeline.is_within(self, position: Position) -> Bool {
 
 // Whether a change at this stamp would leave the versions in sequence.
 pub fn Timeline.can_change_at(self, stamp: Stamp) -> Bool {
-  @versions.last() is not some(last) or last.last_change().is_no_later_than(stamp)
+  @versions.last() is not some(last) or last.last_change().is_before(stamp)
 }
 
 // Closes the open version, if there is one, and opens one for the new row. No row means a delete.
@@ -66,10 +67,11 @@ pub fn Timeline.change(edit self, key: Str, take row: Columns?, stamp: Stamp) {
   if take row is some(columns) { @versions.push(Version { key, columns, start: stamp }) }
 }
 
-// No version ends before it starts, and each has ended by the time that any later one starts.
+// Each version ends at a later commit than it starts at, and has ended by the time that any later
+// one starts. So no two start at the same position.
 pub spec fn are_in_sequence(versions: [Version]) -> Bool {
   every later, version in versions {
-    (version.closed() is not some(own_end) or version.start.is_no_later_than(own_end))
+    (version.closed() is not some(own_end) or version.start.is_before(own_end))
       and every earlier in 0..later {
         versions[earlier].closed() is some(end) and end.is_no_later_than(version.start)
       }

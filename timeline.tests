@@ -49,3 +49,7 @@ test "a key can change at the time of its last change, but not before it" {
   timeline.change("ann", none, stamp(30, 7))
   expect timeline.can_change_at(stamp(40, 7)) and not timeline.can_change_at(stamp(40, 6))
 }
+
+test "a key can't change twice at one position" {
+  expect moved_once().can_change_at(stamp(21, 5)) and not moved_once().can_change_at(stamp(20, 5))
+}
