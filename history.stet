@@ -61,13 +61,14 @@ pub fn History.versions(self, key: Str) -> [Version] {
 // A key's open version, or none if it has been deleted or never existed.
 pub fn History.current(self, key: Str) -> read Version? {
   claim identical(result?.columns, open_row(@versions(key)))
+  claim if result is some(found) { found.end is :open and @has(found) and found.key == key }
 
   (try @timelines.get(key)).current()
 }
 
 // The version that a key had at this time, or none if it didn't exist then.
 pub fn History.as_of(self, key: Str, time: Moment) -> read Version? {
-  claim if result is some(found) { found.is_valid_at(time) }
+  claim if result is some(found) { found.is_valid_at(time) and @has(found) and found.key == key }
   claim every version in @versions(key) {
     if version.is_valid_at(time) { identical(result, some(version)) }
   }
@@ -82,15 +83,22 @@ pub fn History.as_of(self, key: Str, time: Moment) -> read Version? {
 // saved at that position needs. Each key's are oldest first. It looks at every key, so call it once
 // for each save, and not for each record.
 pub fn History.changed_after(self, position: Position) -> List<Version> {
-  claim every row in result { row.last_change().position > position }
   claim every key: Text {
-    every version in @versions(key) {
-      if version.last_change().position > position { result.has(version) }
-    }
+    identical(rows_of(result, key), @changed_versions(key, position))
   }
 
   var rows = List<Version>()
-  for _, timeline in @timelines { rows.extend(timeline.changed_after(position)) }
+  for _, timeline in @timelines {
+    invariant every key: Text {
+      identical(
+        rows_of(rows, key),
+        if _rest.has(key) { [] } else { @changed_versions(key, position) },
+      )
+    }
+
+    rows.extend(timeline.changed_after(position))
+  }
+
   rows
 }
 
@@ -184,6 +192,19 @@ internal spec fn History.is_next(self, before: History, batch: Batch) -> Bool {
         is_one_change(was, now, key, stamp)
       }
   }
+}
+
+// Whether the row is one of its key's versions.
+internal spec fn History.has(self, row: Version) -> Bool {
+  any version in @versions(row.key) { identical(version, row) }
+}
+
+spec fn History.changed_versions(self, key: Text, position: Position) -> [Version] {
+  @versions(key).filter(version => version.has_changed_after(position))
+}
+
+internal spec fn rows_of(rows: [Version], key: Text) -> [Version] {
+  rows.filter(row => row.key == key)
 }
 
 spec fn events_of(batch: Batch, key: Text) -> [Event] {

@@ -1,6 +1,7 @@
 // Laws about several calls. This file is only here for its proofs, and users can't import it.
 
-import ./feed { Record }
+import ./feed { Position, Record }
+import ./history { rows_of }
 import ./versions { History, Loader }
 
 // After a loader has taken in some records, a replay of any prefix of them changes nothing, even if
@@ -42,4 +43,16 @@ pub proof fn no_row_overwrites_another(history: History, a: Text, i: Size, b: Te
   require i < history.versions(a).size, j < history.versions(b).size, a != b or i != j
   claim history.versions(a)[i].key != history.versions(b)[j].key
     or history.versions(a)[i].start.position != history.versions(b)[j].start.position
+}
+
+// The rows to save are all real, and writing them never hits one row of the table twice.
+pub proof fn rows_to_save_are_real_and_distinct(history: History, position: Position) {
+  spec rows = history.changed_after(position)
+  claim every row in rows { history.has(row) }
+  claim rows.all_distinct(row => (row.key, row.start.position))
+}
+
+// The changes after position 0 are the whole table.
+pub proof fn whole_table_lacks_nothing(history: History, key: Text) {
+  claim identical(rows_of(history.changed_after(0), key), history.versions(key))
 }

@@ -36,10 +36,7 @@ pub fn Timeline.current(self) -> read Version? {
 
 // The versions that were opened or closed after this position.
 pub fn Timeline.changed_after(self, position: Position) -> [Version] {
-  claim every version in result { version.last_change().position > position }
-  claim every version in @versions[..@versions.size - result.size] {
-    version.last_change().position <= position
-  }
+  claim identical(result, @versions.filter(version => version.has_changed_after(position)))
 
   @versions[@versions.partition_point(version => version.last_change().position <= position)..]
 }

@@ -29,8 +29,22 @@ pub fn Version.closed(self) -> Stamp? {
 }
 
 pub fn Version.is_valid_at(self, time: Moment) -> Bool {
+  // The claims about lookups and overlaps call this, so they'd share a slip in it.
+  claim result == match @end {
+    :open => @start.time <= time
+    :replaced(end) | :deleted(end) => @start.time <= time < end.time
+  }
+
   @start.time <= time and (@closed() is not some(end) or time < end.time)
 }
 
 // The latest commit that wrote this version.
 internal fn Version.last_change(self) -> Stamp { @closed() else @start }
+
+// Whether this version was opened or closed after this position.
+internal spec fn Version.has_changed_after(self, position: Position) -> Bool {
+  @start.position > position or match @end {
+    :open => false
+    :replaced(end) | :deleted(end) => end.position > position
+  }
+}
