@@ -41,15 +41,43 @@ pub fn History.new() -> History { History {} }
 // key's latest version is enough, and then the history has none of its earlier ones.
 pub fn History.restore(position: Position, rows: [Version]) -> History fails RestoreError {
   claim if succeeds { result.position == position }
+  claim if succeeds {
+    every key: Text { is_permutation(result.versions(key), rows_of(rows, key)) }
+  }
+
+  claim every original: History {
+    if original.is_saved_as(position, rows) { succeeds and result.is_same_as(original) }
+  }
 
   var timelines = Map<Text, Timeline>()
   for key, saved in take rows.group_by(row => row.key) {
+    invariant every other, timeline in timelines {
+      is_permutation(timeline.versions, rows_of(rows, other))
+    }
+
+    invariant every original: History {
+      if original.is_saved_as(position, rows) {
+        every other, timeline in timelines {
+          identical(timeline.versions, original.versions(other))
+        }
+      }
+    }
+
+    prove identical(saved, rows_of(rows, key))
+    prove every original: History {
+      if original.is_saved_as(position, rows) {
+        original.timelines.get(key) is some(timeline) and is_permutation(timeline.versions, saved)
+      }
+    }
+
     if saved.any(row => row.start.position == 0) { fail :starts_at_zero(key) }
     timeline = Timeline.restore(saved) else fail :broken_sequence(key)
     if not timeline.is_within(position) { fail :ahead_of_position(key) }
     timelines[key] = timeline
   }
 
+  prove every row in rows { timelines.has(row.key) }
+  prove every key: Text { timelines.has(key) or rows_of(rows, key).size == 0 }
   History { position, timelines }
 }
 
@@ -192,6 +220,16 @@ internal spec fn History.is_next(self, before: History, batch: Batch) -> Bool {
         is_one_change(was, now, key, stamp)
       }
   }
+}
+
+// Whether this is the history's position, and these are its versions, each once and in any order.
+internal spec fn History.is_saved_as(self, position: Position, rows: [Version]) -> Bool {
+  position == @position and every key: Text { is_permutation(@versions(key), rows_of(rows, key)) }
+}
+
+// Only the order of the keys may differ.
+internal spec fn History.is_same_as(self, other: History) -> Bool {
+  @position == other.position and every key: Text { identical(@versions(key), other.versions(key)) }
 }
 
 // Whether the row is one of its key's versions.

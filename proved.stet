@@ -2,7 +2,7 @@
 
 import ./feed { Position, Record }
 import ./history { rows_of }
-import ./versions { History, Loader }
+import ./versions { History, Loader, Version }
 
 // After a loader has taken in some records, a replay of any prefix of them changes nothing, even if
 // the records or the prefix end in the middle of a batch.
@@ -55,4 +55,15 @@ pub proof fn rows_to_save_are_real_and_distinct(history: History, position: Posi
 // The changes after position 0 are the whole table.
 pub proof fn whole_table_lacks_nothing(history: History, key: Text) {
   claim identical(rows_of(history.changed_after(0), key), history.versions(key))
+}
+
+// A history's whole table is accepted after a restart, in any order, and gives that history back.
+pub proof fn a_saved_history_comes_back(history: History, rows: [Version]) {
+  require is_permutation(rows, history.changed_after(0))
+  claim History.restore(history.position, rows).is_same_as(history)
+
+  prove every key: Text { is_permutation(history.versions(key), rows_of(rows, key)) } by {
+    whole_table_lacks_nothing(history, key)
+    permutation_filter(rows, history.changed_after(0), row => row.key == key)
+  }
 }

@@ -14,9 +14,21 @@ pub fn Timeline.new() -> Timeline { Timeline {} }
 // Older versions may be left out.
 pub fn Timeline.restore(take saved: List<Version>) -> Timeline? {
   claim if result is some(timeline) { is_permutation(timeline.versions, old saved) }
+  claim every original: Timeline {
+    if is_permutation(original.versions, old saved) {
+      result is some(timeline) and identical(timeline.versions, original.versions)
+    }
+  }
 
   var versions = saved
   versions.sort_by_int(version => version.start.position)
+  prove every original: Timeline {
+    if is_permutation(original.versions, old saved) { identical(versions, original.versions) }
+  } by {
+    permutation_transitive(versions, old saved, original.versions)
+    permutation_sorted(versions, original.versions, (a, b) => a.start.position < b.start.position)
+  }
+
   for at, version in versions {
     if version.closed() is some(end) and not version.start.is_before(end) { return none }
     if at > 0 and not (try versions[at - 1].closed()).is_no_later_than(version.start) {
