@@ -134,7 +134,7 @@ pub fn History.changed_after(self, position: Position) -> List<Version> {
 internal fn History.apply(edit self, batch: Batch) fails Problem {
   claim if fails { identical(self, old self) }
   claim if succeeds { @is_next(old self, batch) }
-  claim if (old self).suits(batch) { succeeds }
+  claim succeeds == (old self).suits(batch)
 
   commit = batch.commit
   if commit.previous != @position { fail :gap(applied: @position, previous: commit.previous) }
@@ -159,26 +159,37 @@ internal fn History.apply(edit self, batch: Batch) fails Problem {
 
 // The new row of each key that the batch leaves different, which is none for a deleted key.
 fn History.changed_rows(self, batch: Batch) -> Map<Text, Columns?> fails Problem {
-  claim if @suits(batch) { succeeds }
+  proved require @position == batch.commit.previous
+  claim succeeds == @suits(batch)
   claim if succeeds {
-    every key: Text { @is_planned(batch, result, key) }
+    every key: Text { @is_planned(batch, result.get(key), key) }
   }
 
   events_by_key = batch.events.group_by(event => event.key)
   var changed = Map<Text, Columns?>()
   for key, events in events_by_key {
     invariant every other: Text {
-      if _rest.has(other) { not changed.has(other) } else { @is_planned(batch, changed, other) }
+      if _rest.has(other) {
+        not changed.has(other)
+      } else {
+        @is_planned(batch, changed.get(other), other)
+      }
     }
 
+    prove identical(events, events_of(batch, key))
     before = @current(key)?.columns
     row = net_row(before, events)
-    if row == before { continue }
+    if row == before {
+      prove @is_planned(batch, none, key)
+      continue
+    }
 
     if not @can_change_at(key, batch.stamp()) {
+      prove not @suits_key(batch, key)
       fail :time_went_back(batch: batch.commit.batch, key)
     }
 
+    prove @is_planned(batch, some(row), key)
     changed[key] = row
   }
 
@@ -189,19 +200,29 @@ fn History.can_change_at(self, key: Str, stamp: Stamp) -> Bool {
   @timelines.get(key) is not some(timeline) or timeline.can_change_at(stamp)
 }
 
-// The batch comes next, and no event updates a missing row or is dated before its key's last
-// change.
+// Whether the batch comes next, and there's no reason to refuse it.
 internal spec fn History.suits(self, batch: Batch) -> Bool {
-  @position == batch.commit.previous and every event in batch.events {
-    versions = @versions(event.key)
-    not updates_missing_row(open_row(versions) is not none, events_of(batch, event.key))
-      and every version in versions { version.last_change().time <= batch.commit.time }
-  }
+  @position == batch.commit.previous and every key: Text { @suits_key(batch, key) }
 }
 
-spec fn History.is_planned(self, batch: Batch, changed: Map<Text, Columns?>, key: Text) -> Bool {
+// No event updates a missing row. If the row changes, the batch isn't dated before its last change.
+spec fn History.suits_key(self, batch: Batch, key: Text) -> Bool {
+  row = open_row(@versions(key))
+  events = events_of(batch, key)
+  not updates_missing_row(row is not none, events)
+    and (is_net_row(row, events, row) or every version in @versions(key) {
+      version.start.time <= batch.commit.time
+        and (version.closed() is not some(end) or end.time <= batch.commit.time)
+    })
+}
+
+// Whether this is the key's right entry in `changed_rows`, which has none if the row stays as it
+// is.
+spec fn History.is_planned(self, batch: Batch, entry: Columns??, key: Text) -> Bool {
+  opaque
+  if not @suits_key(batch, key) { return false }
   before = open_row(@versions(key))
-  row = changed.get(key) else return is_net_row(before, events_of(batch, key), before)
+  row = entry else return is_net_row(before, events_of(batch, key), before)
   is_net_row(before, events_of(batch, key), row)
     and row != before
     and @can_change_at(key, batch.stamp())
