@@ -1,5 +1,7 @@
 // Puts a batch together from records that may be reordered or repeated.
 
+part proofs/batch
+
 import ./feed { Commit, Event, Position, Record }
 import ./problem { Problem }
 import ./version { Stamp }
@@ -27,6 +29,8 @@ pub type PartialBatch {
 
 pub fn PartialBatch.new() -> PartialBatch { PartialBatch {} }
 
+pub spec fn PartialBatch.is_empty(self) -> Bool { @events.is_empty() and @commit is none }
+
 pub fn PartialBatch.has(self, record: Record) -> Bool {
   match record {
     :event(event) => @events.get(event.position) == event
@@ -37,6 +41,10 @@ pub fn PartialBatch.has(self, record: Record) -> Bool {
 // Adds a record, unless it has already arrived.
 pub fn PartialBatch.add(edit self, take record: Record) fails Problem {
   claim if (old self).has(old record) { succeeds and identical(self, old self) }
+  claim every batch: Batch {
+    if (old self).is_part_of(batch) and batch.has(old record) { succeeds }
+  }
+
   claim if succeeds {
     every other: Record {
       @has(other) == (other == old record or (old self).has(other))
@@ -73,6 +81,20 @@ pub fn PartialBatch.take_if_whole(edit self) -> Batch? fails Problem {
     every record: Record { batch.has(record) == (old self).has(record) }
   }
 
+  claim every batch: Batch {
+    if (old self).is_part_of(batch) {
+      succeeds and (result is not none) == (old self).has_all_of(batch)
+    }
+  }
+
+  prove every batch: Batch {
+    if @is_part_of(batch) {
+      @events.size <= batch.events.size and @is_whole() == @has_all_of(batch)
+    }
+  } by {
+    counting_shows_what_is_missing(self, batch)
+  }
+
   commit = try @commit
   if not @is_whole() { return none }
 
@@ -90,6 +112,15 @@ pub spec fn Batch.has(self, record: Record) -> Bool {
     :event(event) => @events.has(event)
     :commit(commit) => @commit == commit
   }
+}
+
+pub spec fn PartialBatch.is_part_of(self, batch: Batch) -> Bool {
+  (@commit is none or @commit == batch.commit)
+    and every _, event in @events { batch.events.has(event) }
+}
+
+pub spec fn PartialBatch.has_all_of(self, batch: Batch) -> Bool {
+  @commit == batch.commit and every event in batch.events { @has(:event(event)) }
 }
 
 // Whether the batch is just the records that have arrived, and this last one.

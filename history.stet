@@ -1,8 +1,10 @@
 // A history table, and how a batch changes it.
 
-import ./batch { Batch }
-import ./feed { Columns, Event, Position }
-import ./net_change { is_net_row, net_row, updates_missing_row }
+part proofs/history
+
+import ./batch { Batch, records_settle_a_batch }
+import ./feed { Columns, Event, Position, Record }
+import ./net_change { act_alike, equal_events_act_alike, is_net_row, net_row, updates_missing_row }
 import ./problem { Problem }
 import ./timeline { Timeline, is_one_change, open_row }
 import ./version { Stamp, Version }

@@ -1,5 +1,7 @@
 // Collapses several changes to one key into the row that they leave.
 
+part proofs/net_change
+
 import ./feed { Columns, Event }
 import ./problem { Problem }
 

@@ -2,7 +2,7 @@
 
 pub module
 
-import ./batch { Batch, PartialBatch }
+import ./batch { Batch, PartialBatch, adding_a_record_of_the_batch }
 import ./feed { Feed, Page, Position, Record }
 import ./history
 import ./problem
@@ -44,10 +44,19 @@ pub ReadError is Shown {
   }
 }
 
-pub fn Loader.new() -> Loader { Loader { history: History() } }
+pub fn Loader.new() -> Loader {
+  claim result.position() == 0 and result.holds_nothing()
+  claim every key: Text { result.history.versions(key).is_empty() }
+
+  Loader { history: History() }
+}
 
 // Goes on from a history, such as one that `History.restore` made after a restart.
-pub fn Loader.resume(take saved: History) -> Loader { Loader { history: saved } }
+pub fn Loader.resume(take saved: History) -> Loader {
+  claim identical(result.history, old saved) and result.holds_nothing()
+
+  Loader { history: saved }
+}
 
 // The position of the last commit that was applied. Read the feed from after it.
 pub fn Loader.position(self) -> Position { @history.position }
@@ -59,7 +68,9 @@ pub fn Loader.receive(edit self, take record: Record) -> ignorable Outcome fails
   claim if (old self).has_seen(old record) { succeeds and identical(self, old self) }
   claim if succeeds and result is :applied {
     any batch: Batch {
-      @history.is_next(old @history, batch) and (old @pending).is_completed_by(old record, batch)
+      (old @pending).is_completed_by(old record, batch)
+        and (old @history).suits(batch)
+        and @history.is_next(old @history, batch)
     }
   } else {
     identical(@history, old @history)
@@ -71,13 +82,55 @@ pub fn Loader.receive(edit self, take record: Record) -> ignorable Outcome fails
     }
   }
 
+  // Nothing is held but what has been received since the last batch was applied or refused.
+  claim if fails or result is :applied {
+    @holds_nothing()
+  } else {
+    every other: Record {
+      if @pending.has(other) { other == old record or (old @pending).has(other) }
+    }
+  }
+
+  // A sound batch's records are never refused, and the last of them to arrive applies it.
+  claim every batch: Batch {
+    if (old self).awaits(batch) and batch.has(old record) {
+      succeeds
+        and if (old @pending).is_completed_by(old record, batch) {
+          result is :applied and @history.is_next(old @history, batch)
+        } else {
+          result is :held and @awaits(batch)
+        }
+    }
+  }
+
   if record.position() <= @position() { return :skipped }
 
   var pending = replace(edit @pending, PartialBatch())
   pending.add(record)
+  spec arrived = pending
+  prove every expected: Batch {
+    if (old self).awaits(expected) and expected.has(old record) {
+      arrived.is_part_of(expected)
+        and arrived.has_all_of(expected) == (old @pending).is_completed_by(old record, expected)
+    }
+  } by {
+    adding_a_record_of_the_batch(old @pending, old record, arrived, expected)
+  }
+
   batch = pending.take_if_whole() else {
     @pending = pending
     return :held
+  }
+
+  spec before = @history
+  prove every expected: Batch {
+    if (old self).awaits(expected) and expected.has(old record) {
+      before.suits(batch) and every after: History {
+        if after.is_next(before, batch) { after.is_next(before, expected) }
+      }
+    }
+  } by {
+    history.same_records_act_alike(before, batch, expected)
   }
 
   @history.apply(batch)
@@ -120,4 +173,11 @@ fn page_of(take answer: Feed.read) -> Page fails ReadError {
 // Whether the record is at or below the last applied position, or is being held.
 pub spec fn Loader.has_seen(self, record: Record) -> Bool {
   record.position() <= @position() or @pending.has(record)
+}
+
+internal spec fn Loader.holds_nothing(self) -> Bool { @pending.is_empty() }
+
+// Whether the batch can be applied next, and any records that are being held are its own.
+internal spec fn Loader.awaits(self, batch: Batch) -> Bool {
+  @history.suits(batch) and @pending.is_part_of(batch)
 }
