@@ -1,5 +1,6 @@
 // Laws about several calls. This file is only here for its proofs, and users can't import it.
 
+import ./batch { Batch }
 import ./feed { Position, Record }
 import ./history { rows_of }
 import ./versions { History, Loader, Version }
@@ -28,6 +29,40 @@ pub fn replay_changes_nothing(
   }
 
   proof_only(identical(loader, before))
+}
+
+// A sound batch is accepted and applied once, whatever order its records come in, however often
+// they are repeated, and whichever old ones are replayed among them. Nothing is left held, so the
+// same goes for the batch after it.
+pub fn a_sound_batch_is_applied(
+  edit loader: Loader,
+  batch: Batch,
+  records: [Record],
+) -> ProofOnly<Bool> {
+  proved require loader.awaits(batch)
+  proved require every record in records {
+    batch.has(record) or record.position() <= loader.position()
+  }
+
+  proved require records.has(:commit(batch.commit))
+  proved require every event in batch.events { records.has(:event(event)) }
+  claim succeeds and result
+
+  spec before = loader.history
+  for at, record in records {
+    invariant if loader.position() == before.position {
+      identical(loader.history, before) and loader.awaits(batch)
+    } else {
+      loader.history.is_next(before, batch) and loader.holds_nothing()
+    }
+
+    invariant every earlier in records[..at] { loader.has_seen(earlier) }
+
+    loader.receive(record)
+  }
+
+  proof loader.has_not_seen_all_of(batch)
+  proof_only(loader.history.is_next(before, batch) and loader.holds_nothing())
 }
 
 // A query for a key's current row, or for its row at some time, never finds two.

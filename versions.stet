@@ -2,7 +2,9 @@
 
 pub module
 
-import ./batch { Batch, PartialBatch, adding_a_record_of_the_batch }
+part proofs/versions
+
+import ./batch { Batch, PartialBatch, adding_a_record_of_the_batch, counting_shows_what_is_missing }
 import ./feed { Feed, Page, Position, Record }
 import ./history
 import ./problem

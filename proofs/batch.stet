@@ -1,7 +1,7 @@
 part of batch
 
 // Part of a batch has as many events as the batch only if it has them all.
-proof fn counting_shows_what_is_missing(partial: PartialBatch, batch: Batch) {
+pub proof fn counting_shows_what_is_missing(partial: PartialBatch, batch: Batch) {
   require partial.is_part_of(batch)
   claim partial.events.size <= batch.events.size
   claim partial.is_whole() == partial.has_all_of(batch)
