@@ -6,7 +6,7 @@ import ./batch { Batch, records_settle_a_batch }
 import ./feed { Columns, Event, Position, Record }
 import ./net_change { act_alike, equal_events_act_alike, is_net_row, net_row, updates_missing_row }
 import ./problem { Problem }
-import ./timeline { Timeline, is_one_change, open_row }
+import ./timeline { Timeline, is_one_change, keeps_the_past, open_row }
 import ./version { Stamp, Version }
 
 pub type History {
@@ -137,6 +137,7 @@ internal fn History.apply(edit self, batch: Batch) fails Problem {
   claim if fails { identical(self, old self) }
   claim if succeeds { @is_next(old self, batch) }
   claim succeeds == (old self).suits(batch)
+  claim @continues(old self)
 
   commit = batch.commit
   if commit.previous != @position { fail :gap(applied: @position, previous: commit.previous) }
@@ -242,6 +243,13 @@ internal spec fn History.is_next(self, before: History, batch: Batch) -> Bool {
       } else {
         is_one_change(was, now, key, stamp)
       }
+  }
+}
+
+// Whether this history goes on from an earlier one, without going back or rewriting its past.
+internal spec fn History.continues(self, earlier: History) -> Bool {
+  earlier.position <= @position and every key: Text {
+    keeps_the_past(earlier.versions(key), @versions(key), earlier.position)
   }
 }
 

@@ -1,9 +1,10 @@
 // Laws about several calls. This file is only here for its proofs, and users can't import it.
 
+import net { Host }
 import ./batch { Batch }
-import ./feed { Position, Record }
+import ./feed { Feed, Position, Record }
 import ./history { rows_of }
-import ./versions { History, Loader, Version }
+import ./versions { History, Loader, Progress, Version }
 
 // After a loader has taken in some records, a replay of any prefix of them changes nothing, even if
 // the records or the prefix end in the middle of a batch.
@@ -65,6 +66,13 @@ pub fn a_sound_batch_is_applied(
   proof_only(loader.history.is_next(before, batch) and loader.holds_nothing())
 }
 
+// `catch_up` is only proved for the closures that it's given. This one may give any answer at all.
+pub fn catch_up_with_any_feed(edit loader: Loader, host: Host) -> Progress {
+  claim loader.history.continues(old loader.history)
+
+  loader.catch_up(after => Feed.read(host, after))
+}
+
 // A query for a key's current row, or for its row at some time, never finds two.
 pub proof fn no_query_finds_two_rows(history: History, key: Text, time: Moment, i: Size, j: Size) {
   require i < j < history.versions(key).size
@@ -101,4 +109,19 @@ pub proof fn a_saved_history_comes_back(history: History, rows: [Version]) {
     whole_table_lacks_nothing(history, key)
     permutation_filter(rows, history.changed_after(0), row => row.key == key)
   }
+}
+
+// A table holds a history as it was saved, and loading has gone on since. Writing the changed rows,
+// each in place of any row with its key and start position, leaves just the rows of the new
+// history.
+pub proof fn saving_the_changes_is_enough(saved: History, now: History, row: Version) {
+  require now.continues(saved)
+
+  spec changes = now.changed_after(saved.position)
+  spec is_written = any change in changes { identical(change, row) }
+  spec is_overwritten = any change in changes {
+    change.key == row.key and change.start.position == row.start.position
+  }
+
+  claim now.has(row) == (is_written or (saved.has(row) and not is_overwritten))
 }

@@ -91,6 +91,20 @@ pub spec fn open_row(versions: [Version]) -> Columns? {
   if versions.last() is some(last) and last.end is :open { last.columns } else { none }
 }
 
+// Every version is still there as it was, except that an open one may have been closed. That
+// closing, and any new version, came after this position.
+pub spec fn keeps_the_past(before: [Version], after: [Version], position: Position) -> Bool {
+  before.size <= after.size and every at, now in after {
+    if at >= before.size {
+      now.start.position > position
+    } else {
+      identical(now, before[at])
+        or (identical(Version { ..now, end: :open }, before[at])
+          and now.has_changed_after(position))
+    }
+  }
+}
+
 // The open version was closed at this stamp, as deleted unless another follows it. The closed ones
 // are as they were, and there's at most one new one, which is open and starts at this stamp.
 pub spec fn is_one_change(before: [Version], after: [Version], key: Str, stamp: Stamp) -> Bool {

@@ -68,6 +68,7 @@ pub fn Loader.position(self) -> Position { @history.position }
 pub fn Loader.receive(edit self, take record: Record) -> ignorable Outcome fails Problem {
   claim (succeeds and result is :skipped) == ((old record).position() <= old @position())
   claim if (old self).has_seen(old record) { succeeds and identical(self, old self) }
+  claim @history.continues(old @history)
   claim if succeeds and result is :applied {
     any batch: Batch {
       (old @pending).is_completed_by(old record, batch)
@@ -148,13 +149,23 @@ pub fn Loader.receive(edit self, take record: Record) -> ignorable Outcome fails
 // all of its program's rights.
 pub fn Loader.catch_up(edit self, read_after: fn(Position) -> Feed.read) -> Progress
     fails Problem | ReadError {
+  claim @history.continues(old @history)
+
   var page = page_of(read_after(@position()))
   goal = page.head
   loop {
     decreases goal - @position()
+    invariant @history.continues(old @history)
 
     start = @position()
-    for record in take page.records { @receive(record) }
+    for record in take page.records {
+      invariant @history.continues(old @history)
+
+      spec before = @history
+      proof history.going_on_is_transitive(old @history, before)
+      @receive(record)
+    }
+
     if @position() >= goal { return :caught_up }
     if @position() <= start { return :stalled }
     page = page_of(read_after(@position()))

@@ -19,3 +19,10 @@ proof fn equal_events_of(a: [Event], b: [Event], key: Text) {
 
   if a.size > 0 { equal_events_of(a[..a.size - 1], b[..b.size - 1], key) }
 }
+
+internal proof fn going_on_is_transitive(first: History, second: History) {
+  require second.continues(first)
+  claim every third: History {
+    if third.continues(second) { third.continues(first) }
+  }
+}
