@@ -2,7 +2,7 @@
 
 import net { Host }
 import ./batch { Batch }
-import ./feed { Feed, Position, Record }
+import ./feed { Feed, Page, Position, Record }
 import ./history { rows_of }
 import ./versions { History, Loader, Progress, Version }
 
@@ -69,8 +69,28 @@ pub fn a_sound_batch_is_applied(
 // `catch_up` is only proved for the closures that it's given. This one may give any answer at all.
 pub fn catch_up_with_any_feed(edit loader: Loader, host: Host) -> Progress {
   claim loader.history.continues(old loader.history)
+  claim if succeeds {
+    Feed.read.calls.first()?.result is some(answer)
+      and page_in(answer) is some(first)
+      and (result is :caught_up) == (loader.position() >= first.head)
+  }
+
+  claim if succeeds and result is :stalled {
+    last Feed.read(_, after) returned _ and after == loader.position()
+  }
+
+  claim if fails {
+    Loader.receive failed _ or (last Feed.read returned answer and page_in(answer) is none)
+  }
 
   loader.catch_up(after => Feed.read(host, after))
+}
+
+spec fn page_in(answer: Feed.read) -> Page? {
+  match answer {
+    :page(page) | :cut_short(:page(page)) => page
+    else => none
+  }
 }
 
 // A query for a key's current row, or for its row at some time, never finds two.

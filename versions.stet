@@ -150,30 +150,69 @@ pub fn Loader.receive(edit self, take record: Record) -> ignorable Outcome fails
 pub fn Loader.catch_up(edit self, read_after: fn(Position) -> Feed.read) -> Progress
     fails Problem | ReadError {
   claim @history.continues(old @history)
+  claim fails == (Loader.read_page failed _ or Loader.receive failed _)
 
-  var page = page_of(read_after(@position()))
+  // It takes in all that it reads, and nothing else.
+  claim before Loader.receive(_, record) {
+    any Loader.read_page returned page { page.records.has(record) }
+  }
+
+  claim if succeeds {
+    every Loader.read_page returned page {
+      every record in page.records { @has_seen(record) }
+    }
+  }
+
+  claim if succeeds {
+    Loader.read_page.calls.first()?.result is some(first)
+      and (result is :caught_up) == (@position() >= first.head)
+  }
+
+  // It only gives up after a read that completed no batch.
+  claim if succeeds and result is :stalled {
+    last Loader.read_page(reader, _) returned _ and reader.position() == @position()
+  }
+
+  var page = @read_page(read_after)
   goal = page.head
   loop {
     decreases goal - @position()
     invariant @history.continues(old @history)
-
-    start = @position()
-    for record in take page.records {
-      invariant @history.continues(old @history)
-
-      spec before = @history
-      proof history.going_on_is_transitive(old @history, before)
-      @receive(record)
+    invariant every Loader.read_page returned read {
+      every record in read.records { @has_seen(record) or page.records.has(record) }
     }
 
+    start = @position()
+    proof history.going_on_is_transitive(old @history, @history)
+    @receive_all(take page.records)
     if @position() >= goal { return :caught_up }
     if @position() <= start { return :stalled }
-    page = page_of(read_after(@position()))
+    page = @read_page(read_after)
   }
 }
 
-fn page_of(take answer: Feed.read) -> Page fails ReadError {
-  match take answer {
+fn Loader.receive_all(edit self, take records: List<Record>) fails Problem {
+  claim @history.continues(old @history)
+  claim fails == Loader.receive failed _
+  claim if succeeds {
+    every record: Record {
+      if (old records).has(record) or (old self).has_seen(record) { @has_seen(record) }
+    }
+  }
+
+  for at, record in take records {
+    invariant @history.continues(old @history)
+    invariant every other: Record {
+      if (old records)[..at].has(other) or (old self).has_seen(other) { @has_seen(other) }
+    }
+
+    proof history.going_on_is_transitive(old @history, @history)
+    @receive(record)
+  }
+}
+
+fn Loader.read_page(self, read_after: fn(Position) -> Feed.read) -> Page fails ReadError {
+  match read_after(@position()) {
     // Part of a page is safe to use, and may be all that a slow feed ever delivers.
     :page(page) | :cut_short(:page(page)) => page
     :unavailable => fail :unavailable

@@ -1,4 +1,4 @@
-import versions { Loader, Progress }
+import versions { Loader, Progress, ReadError }
 import versions/feed { Feed, Page, delete, insert, update }
 import ../samples { city, day }
 
@@ -60,11 +60,32 @@ test "a failed read says why, and can be tried again" {
   expect catch_up(edit loader) fails :unavailable
   Feed.read.answer_next(:timed_out)
   expect catch_up(edit loader) fails :timed_out
+  Feed.read.answer_next(:cut_short(:unavailable))
+  expect catch_up(edit loader) fails :timed_out
   Feed.read.answer_next(:malformed)
   expect catch_up(edit loader) fails :malformed
   Feed.read.answer_next(:canceled)
   expect catch_up(edit loader) fails :canceled
   expect catch_up(edit loader) == :caught_up
+}
+
+test "a failed read's message says what went wrong" {
+  expect "{ReadError.unavailable}" == "the change feed is unavailable"
+  expect "{ReadError.timed_out}" == "the change feed didn't answer in time"
+  expect "{ReadError.canceled}" == "the read of the change feed was canceled"
+  expect "{ReadError.malformed}" == "the change feed's answer was malformed"
+}
+
+test "a read that fails partway keeps the batches before it" {
+  commit_two_batches()
+  var loader = Loader()
+  expect loader.catch_up(after => if after == 0 {
+    Feed.read("log.example.com", 0)
+  } else {
+    :unavailable
+  }) fails :unavailable
+
+  expect loader.position() == 30 and loader.history.current("bo")?.columns == city("Kyiv")
 }
 
 test "a page that arrives as the time runs out is still used" {
