@@ -125,6 +125,22 @@ test "a key's latest version is enough to go on loading" {
   expect trimmed.changed_after(40) == whole.changed_after(40)
 }
 
+test "a deleted latest version still stops a batch that is dated before the delete" {
+  var trimmed = History.restore(30, ann_deleted_and_back().versions("ann")[1..2])
+  back = [event(31, "ann", :insert, city("Lima"))]
+  expect trimmed.commit(6, back) fails :time_went_back(1, "ann")
+  trimmed.commit(7, back)
+  expect trimmed.changed_after(30)
+    == [Version { key: "ann", columns: city("Lima"), start: stamp(40, 7) }]
+}
+
+test "a date far in the future holds back only the keys that it changed" {
+  var history = ann_in_oslo()
+  history.commit(1_000_000, [event(11, "bo", :insert)])
+  history.commit(5, [event(21, "ann", :delete)])
+  expect history.commit(6, [event(31, "bo", :delete)]) fails :time_went_back(1, "bo")
+}
+
 test "rows that are newer than the saved position are refused" {
   ann = ann_deleted_and_back().versions("ann").list()
   expect History.restore(39, ann) fails :ahead_of_position("ann")

@@ -90,8 +90,18 @@ fn Warehouse.save(edit self, history: History) {
   @position = history.position
 }
 
+// Loads as a nightly job would: it starts from each key's latest row, catches up, and saves.
+fn Warehouse.refresh(edit self) {
+  var latest = Map<Text, Version>()
+  for row in @rows.values().sorted_by(row => row.start.position) { latest[row.key] = row }
+
+  var loader = Loader.resume(History.restore(@position, latest.values()))
+  _ = loader.catch_up(after => Feed.read("log.example.com", after))
+  @save(loader.history)
+}
+
 test "the history is that of snapshots of the source, whatever the faults" (rounds: List<Round>) {
-  var model = Model {}, loader = Loader(), warehouse = Warehouse {}
+  var model = Model {}, loader = Loader(), warehouse = Warehouse {}, nightly = Warehouse {}
   var ends: List<Int> = [0], today = 0
   for round in rounds {
     if round.is_next_day { today += 1 }
@@ -114,6 +124,10 @@ test "the history is that of snapshots of the source, whatever the faults" (roun
     expect (progress is :caught_up) == (whole_batches == ends.size - 1)
     expect loader.position() == ends[whole_batches]
     expect_rows(loader.history.changed_after(0), model.tables[whole_batches])
+
+    nightly.refresh()
+    expect nightly.position == ends[whole_batches]
+    expect_rows(nightly.rows.values(), model.tables[whole_batches])
 
     match round.then {
       :carry_on => {}
