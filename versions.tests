@@ -1,5 +1,5 @@
 import ./feed { Commit, Event, Operation }
-import ./samples { city, commit, event }
+import ./samples { city, commit, day, event }
 
 // Batch 1 puts Ann in Oslo, and batch 2 moves her to Rome and then to Lima.
 const log: List<Record> = [
@@ -54,6 +54,19 @@ test "the rest of a refused batch isn't applied" {
   damaged = Event { ..event(11, "bo", :delete), batch: 2 }
   expect loader.receive(:event(damaged)) fails :inconsistent_batch(2)
   expect loader.receive(log[3]) is :held and loader.receive(log[4]) is :held
+}
+
+test "a refusal names the batch at fault" {
+  var loader = loaded(log[..3])
+  other = Event { ..event(21, "bo", :insert), batch: 3 }
+  expect loader.receive(:event(other)) fails :unfinished_batch(2)
+
+  end = Commit { ..commit(10, 20, event_count: 2, day_number: 2), batch: 2 }
+  loader = loaded(log[..4])
+  expect loader.receive(:commit(Commit { ..end, event_count: 1 })) fails :inconsistent_batch(2)
+
+  loader = loaded(log[..4])
+  expect loader.receive(:commit(Commit { ..end, time: day(0) })) fails :time_went_back(2, "ann")
 }
 
 // Small numbers, so that records often share a position or a batch, and sometimes form a whole one.

@@ -2,7 +2,7 @@
 
 import tasks
 import versions { Loader, Progress, ReadError }
-import versions/feed { Feed, Position, delete, insert, update }
+import versions/feed { Columns, Feed, Position, delete, insert, update }
 import ../samples { city, day }
 
 with feed
@@ -64,6 +64,20 @@ test "reordering stays within a batch, and can give any order" {
   expect orders.size == 24
 }
 
+test "batches of one size aren't all shuffled alike" {
+  for _ in 0..10 {
+    Feed.commit(day(1), [delete("ann"), delete("bo"), delete("cy")])
+  }
+
+  Feed.reorder(1)
+  var orders = Set<List<Int>>()
+  for after in 0..400 by 40 {
+    orders.add(positions_read(after).map(position => position - after))
+  }
+
+  expect orders.size > 1
+}
+
 test "a stop withholds the end of its batch and all that follows" {
   commit_three_batches()
   Feed.stop_in(batch: 2, missing: 2)
@@ -71,6 +85,27 @@ test "a stop withholds the end of its batch and all that follows" {
 
   Feed.stop_in(batch: 2, missing: 100)
   expect positions_read(30).is_empty()
+}
+
+test "healing ends every fault" (seed: Int) {
+  commit_three_batches()
+  Feed.replay(2)
+  Feed.reorder(seed)
+  Feed.stop_in(batch: 2)
+  Feed.heal()
+  expect positions_read(30) == [40, 50, 60, 70]
+}
+
+test "a null reaches the loader as a null" {
+  Feed.commit(day(1), [insert("ann", [("city", "Oslo")]), update("ann", [("city", none)])])
+  no_city: Columns = Map.of_pairs([("city", none)])
+  expect loaded().history.current("ann")?.columns == no_city
+}
+
+test "in a simulation, the fake is sometimes unavailable" {
+  answer =
+    simulate(replay: "error(the_feed_is_unavailable, 1)", () => Feed.read("log.example.com", 0))
+  expect answer is :unavailable
 }
 
 test "a loader isn't misled by replays or reordering" (seed: Int) {
