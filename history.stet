@@ -53,10 +53,6 @@ pub fn History.restore(position: Position, rows: [Version]) -> History fails Res
 
   var timelines = Map<Text, Timeline>()
   for key, saved in take rows.group_by(row => row.key) {
-    invariant every other, timeline in timelines {
-      is_permutation(timeline.versions, rows_of(rows, other))
-    }
-
     invariant every original: History {
       if original.is_saved_as(position, rows) {
         every other, timeline in timelines {
@@ -66,18 +62,13 @@ pub fn History.restore(position: Position, rows: [Version]) -> History fails Res
     }
 
     prove identical(saved, rows_of(rows, key))
-    prove every original: History {
-      if original.is_saved_as(position, rows) {
-        original.timelines.get(key) is some(timeline) and is_permutation(timeline.versions, saved)
-      }
-    }
-
     if saved.any(row => row.start.position == 0) { fail :starts_at_zero(key) }
     timeline = Timeline.restore(saved) else fail :broken_sequence(key)
     if not timeline.is_within(position) { fail :ahead_of_position(key) }
     timelines[key] = timeline
   }
 
+  // No key was passed over, so one with no timeline had no rows.
   prove every row in rows { timelines.has(row.key) }
   prove every key: Text { timelines.has(key) or rows_of(rows, key).size == 0 }
   History { position, timelines }

@@ -125,6 +125,7 @@ pub proof fn a_saved_history_comes_back(history: History, rows: [Version]) {
   require is_permutation(rows, history.changed_after(0))
   claim History.restore(history.position, rows).is_same_as(history)
 
+  // The whole table has each key's versions, and reordering it only reorders those.
   prove every key: Text { is_permutation(history.versions(key), rows_of(rows, key)) } by {
     whole_table_lacks_nothing(history, key)
     permutation_filter(rows, history.changed_after(0), row => row.key == key)

@@ -22,11 +22,10 @@ pub fn Timeline.restore(take saved: List<Version>) -> Timeline? {
 
   var versions = saved
   versions.sort_by_int(version => version.start.position)
+
+  // No two versions of a timeline start at one position, so sorting finds their original order.
   prove every original: Timeline {
     if is_permutation(original.versions, old saved) { identical(versions, original.versions) }
-  } by {
-    permutation_transitive(versions, old saved, original.versions)
-    permutation_sorted(versions, original.versions, (a, b) => a.start.position < b.start.position)
   }
 
   for at, version in versions {

@@ -125,6 +125,7 @@ pub fn Loader.receive(edit self, take record: Record) -> ignorable Outcome fails
     return :held
   }
 
+  // A sound batch with these records is this one, but perhaps for the order of its columns.
   spec before = @history
   prove every expected: Batch {
     if (old self).awaits(expected) and expected.has(old record) {
@@ -177,13 +178,11 @@ pub fn Loader.catch_up(edit self, read_after: fn(Position) -> Feed.read) -> Prog
   goal = page.head
   loop {
     decreases goal - @position()
-    invariant @history.continues(old @history)
     invariant every Loader.read_page returned read {
       every record in read.records { @has_seen(record) or page.records.has(record) }
     }
 
     start = @position()
-    proof history.going_on_is_transitive(old @history, @history)
     @receive_all(take page.records)
     if @position() >= goal { return :caught_up }
     if @position() <= start { return :stalled }

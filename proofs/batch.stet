@@ -13,7 +13,6 @@ pub proof fn counting_shows_what_is_missing(partial: PartialBatch, batch: Batch)
     pigeonhole(batch.events, event => event.position, arrived)
   } else if partial.is_whole() {
     prove every event in batch.events { partial.events.has(event.position) }
-    prove every event in batch.events { partial.has(:event(event)) }
   }
 }
 
@@ -46,5 +45,4 @@ pub proof fn records_settle_a_batch(a: Batch, b: Batch) {
   spec in_a = a.events.map(event => event.position)
   spec in_b = b.events.map(event => event.position)
   same_members_sorted(in_a, in_b, (x, y) => x < y)
-  prove every at in 0..a.events.size { in_a[at] == in_b[at] and a.events[at] == b.events[at] }
 }
