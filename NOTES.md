@@ -14,6 +14,8 @@ The spec leaves these open. Each says what the package does today.
 3. A batch gives a key at most one new version, which equals applying that batch's changes in log order. An insert and then a delete leave nothing.
 4. A batch is applied whole or not at all, and none is passed over.
 5. The past isn't rewritten. A closed version never changes, and an open one can only be closed.
+6. A restart loses nothing and adds nothing. The rows to save are the versions that changed, each once, and restoring them gives the same history back.
+7. A sound batch is never refused, however its records are repeated or reordered.
 
 ## Other rules
 - All of a batch's versions take its commit's time. A version is valid from its start until just before its end.

@@ -67,15 +67,33 @@ test "half a batch is never saved" with feed {
 There's also `delete(key)`. Inside `simulate`, the fake is sometimes unavailable too.
 
 ## What's proved
-These hold for any records that `receive` is given, whenever the call doesn't panic.
+These hold for any records, rows and answers from the feed, whenever the call returns or fails. They say nothing of a call that runs out of memory. Those about several calls are in [proved.stet](proved.stet).
+
+**Loading**
 - A record at or below the last applied position changes nothing. After records have been accepted, replaying any prefix of them changes nothing, even in the middle of a batch.
 - A key has at most one open version, and no two of its versions are valid at the same time. That holds for a restored history too.
 - A batch gives a key at most one new version. The key's row is then what applying that batch's events in log order gives, column by column. If that's the row that it had, its versions are untouched.
-- The history changes only by a whole batch, which has as many events as its commit says and follows the last one applied. A refused batch leaves it as it was.
+- The history changes only by a whole batch of records that were received. It has as many events as its commit says, all with the commit's batch id, and follows the last one applied. A refusal leaves the history as it was, and nothing held.
+- A whole batch is applied if it's sound, and never otherwise. It's sound if it follows the last one, updates no missing key, and isn't dated before the last change to a key that it changes. Its records may come in any order, repeated, and among old ones, as long as no other new record comes among them.
 - A closed version never changes, and an open one is only closed, at its batch's commit.
-- `as_of` finds the version that's valid at a time, if there is one. `changed_after` leaves out no version that has changed.
+
+**Catching up,** as `loader.catch_up(after => Feed.read(host, after))`, whatever the reads answer
+- The position never goes back and the past is kept, even if the call fails.
+- It says `:caught_up` just when the position has reached the `head` of the first page. It says `:stalled` only if its last read completed no batch. Either way, it has taken in every record that it read, and no others.
+- It fails only if a read gave no page or a record was refused.
+
+**Looking up, saving and restoring**
+- `current` and `as_of` give the key's version that's open, or valid at that time, and none if there isn't one.
+- `changed_after` lists just the versions that were opened or closed since then, each once. With 0, that's all of them.
+- No two versions have the same key and start position. If a table had just a history's rows, then writing the changes since that position gives it just the new history's rows.
+- A restored history has the position and just the rows that it was given, each under its own key. A history's whole table is always accepted, in any order, and gives back the same versions.
+
+The proofs stop at the package's edge. They don't cover your provider, whether a page's `head` and a commit's count are true, or your writing of the rows and the position in one transaction.
 
 ## What's only tested
-That a well-formed feed is never refused, that `restore` gives back the history that was saved, the reading loop in `catch_up`, and the fakes. A loader that faces replays, reordering, stops and restarts is compared with a model that takes snapshots of the source table. A script loads a million events, in one batch and in many, in a few seconds each.
+- That each key's latest row is enough to restore from and go on loading.
+- Which `Problem`, `ReadError` or `RestoreError` a refusal gives, and its message.
+- The fake feed, and that `catch_up` gets all the way through a feed with its faults. A loader that faces replays, reordering, stops and restarts is compared with a model that takes snapshots of the source table.
+- Speed. A script loads a million events, in one batch and in many, in a few seconds each.
 
 That a record's position is above 0, and a commit's is above its `previous`, is checked at run time when the record is built.
