@@ -73,7 +73,7 @@ These hold for any records, rows and answers from the feed, whenever the call re
 - A record at or below the last applied position changes nothing. After records have been accepted, replaying any prefix of them changes nothing, even in the middle of a batch.
 - A key has at most one open version, and no two of its versions are valid at the same time. That holds for a restored history too.
 - A batch gives a key at most one new version. The key's row is then what applying that batch's events in log order gives, column by column. If that's the row that it had, its versions are untouched.
-- The history changes only by a whole batch of records that were received. It has as many events as its commit says, all with the commit's batch id, and follows the last one applied. A refusal leaves the history as it was, and nothing held.
+- The history changes only by a whole batch of records that were received. It has as many events as its commit says, all with the commit's batch id and within its positions, and follows the last one applied. A refusal leaves the history as it was, and nothing held.
 - A whole batch is applied if it's sound, and never otherwise. It's sound if it follows the last one, updates no missing key, and isn't dated before the last change to a key that it changes. Its records may come in any order, repeated, and among old ones, as long as no other new record comes among them.
 - A closed version never changes, and an open one is only closed, at its batch's commit.
 

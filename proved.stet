@@ -69,6 +69,10 @@ pub fn a_sound_batch_is_applied(
 // `catch_up` is only proved for the closures that it's given. This one may give any answer at all.
 pub fn catch_up_with_any_feed(edit loader: Loader, host: Host) -> Progress {
   claim loader.history.continues(old loader.history)
+  claim before Loader.receive(_, record) {
+    any Feed.read returned answer { page_in(answer) is some(page) and page.records.has(record) }
+  }
+
   claim if succeeds {
     Feed.read.calls.first()?.result is some(answer)
       and page_in(answer) is some(first)
@@ -84,6 +88,17 @@ pub fn catch_up_with_any_feed(edit loader: Loader, host: Host) -> Progress {
   }
 
   loader.catch_up(after => Feed.read(host, after))
+}
+
+// `catch_up` claims to take in every record that `read_page` returns. Those are all that the feed
+// sent.
+pub fn a_page_is_read_unaltered(loader: Loader, host: Host) -> Page {
+  claim Feed.read.calls.size == 1
+  claim last Feed.read(_, after) returned answer
+    and after == loader.position()
+    and if succeeds { identical(page_in(answer), some(result)) } else { page_in(answer) is none }
+
+  loader.read_page(after => Feed.read(host, after))
 }
 
 spec fn page_in(answer: Feed.read) -> Page? {

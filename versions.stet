@@ -210,7 +210,7 @@ fn Loader.receive_all(edit self, take records: List<Record>) fails Problem {
   }
 }
 
-fn Loader.read_page(self, read_after: fn(Position) -> Feed.read) -> Page fails ReadError {
+internal fn Loader.read_page(self, read_after: fn(Position) -> Feed.read) -> Page fails ReadError {
   match read_after(@position()) {
     // Part of a page is safe to use, and may be all that a slow feed ever delivers.
     :page(page) | :cut_short(:page(page)) => page
