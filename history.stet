@@ -53,6 +53,11 @@ pub fn History.restore(position: Position, rows: [Version]) -> History fails Res
 
   var timelines = Map<Text, Timeline>()
   for key, saved in take rows.group_by(row => row.key) {
+    // Each timeline has just its key's rows. The prover can find this itself, but only slowly.
+    invariant every other, timeline in timelines {
+      is_permutation(timeline.versions, rows_of(rows, other))
+    }
+
     invariant every original: History {
       if original.is_saved_as(position, rows) {
         every other, timeline in timelines {
