@@ -1,4 +1,4 @@
-import versions { Loader, Progress, ReadError }
+import versions { History, Loader, Progress, ReadError }
 import versions/feed { Feed, Page, delete, insert, update }
 import ../samples { city, day }
 
@@ -102,4 +102,11 @@ test "a refused batch stops the loading, and keeps the batches before it" {
   var loader = Loader()
   expect catch_up(edit loader) fails :update_of_missing_key(70)
   expect loader.position() == 60
+}
+
+test "a history whose position is inside a batch is refused, and doesn't stall for good" {
+  commit_two_batches()
+  position = each(35, 40, 45, 50, 59)
+  var loader = Loader.resume(History.restore(position, []))
+  expect catch_up(edit loader) fails :gap(applied: position, previous: 30)
 }
