@@ -66,6 +66,22 @@ pub fn a_sound_batch_is_applied(
   proof_only(loader.history.is_next(before, batch) and loader.holds_nothing())
 }
 
+// A loader never goes on waiting for a batch that it has been sent in full, since no later read
+// could help. Sound or not, and whatever else is sent, it gets past that batch or refuses a record.
+pub fn no_whole_batch_is_waited_for(edit loader: Loader, batch: Batch, records: [Record]) {
+  proved require records.has(:commit(batch.commit))
+  proved require every event in batch.events { records.has(:event(event)) }
+  claim fails or loader.position() >= batch.commit.position
+
+  for at, record in records {
+    invariant every earlier in records[..at] { loader.has_seen(earlier) }
+
+    loader.receive(record)
+  }
+
+  proof loader.has_not_seen_all_of(batch)
+}
+
 // `catch_up` is only proved for the closures that it's given. This one may give any answer at all.
 pub fn catch_up_with_any_feed(edit loader: Loader, host: Host) -> Progress {
   claim loader.history.continues(old loader.history)
