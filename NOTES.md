@@ -16,6 +16,7 @@ The spec leaves these open. Each says what the package does today.
 5. The past isn't rewritten. A closed version never changes, and an open one can only be closed.
 6. A restart loses nothing and adds nothing. The rows to save are the versions that changed, each once, and restoring them gives the same history back.
 7. A sound batch is never refused, however its records are repeated or reordered.
+8. A loader never goes on waiting for a batch that it has been sent in full.
 
 ## Other rules
 - All of a batch's versions take its commit's time. A version is valid from its start until just before its end.
@@ -23,6 +24,7 @@ The spec leaves these open. Each says what the package does today.
 - A batch that leaves a key's row as it was makes no version, even if it deleted the key and inserted it again.
 - A null column differs from an absent one, and the order of columns doesn't matter.
 - A record at or below the last applied position is skipped without a look at what it holds.
+- A commit that doesn't follow the last applied one is refused as a `gap` when it arrives, even if its batch isn't whole. So is the commit of a batch that the saved position falls inside.
 - After a refusal, the records that were being held are dropped, so their batch has to be read again.
 - A feed whose latest commit is behind the history, as a lagging replica's is, counts as caught up.
 - A read has 30 seconds. Part of a page that arrives as they run out is still used.

@@ -75,6 +75,7 @@ These hold for any records, rows and answers from the feed, whenever the call re
 - A batch gives a key at most one new version. The key's row is then what applying that batch's events in log order gives, column by column. If that's the row that it had, its versions are untouched.
 - The history changes only by a whole batch of records that were received. It has as many events as its commit says, all with the commit's batch id and within its positions, and follows the last one applied. A refusal leaves the history as it was, and nothing held.
 - A whole batch is applied if it's sound, and never otherwise. It's sound if it follows the last one, updates no missing key, and isn't dated before the last change to a key that it changes. Its records may come in any order, repeated, and among old ones, as long as no other new record comes among them.
+- A loader never goes on waiting for a batch that it has been sent in full. Sound or not, and whatever else is sent, it gets past that batch or refuses a record.
 - A closed version never changes, and an open one is only closed, at its batch's commit.
 
 **Catching up,** as `loader.catch_up(after => Feed.read(host, after))`, whatever the reads answer

@@ -130,18 +130,16 @@ pub fn History.changed_after(self, position: Position) -> List<Version> {
 
 // Applies the batch that follows the last one, either whole or not at all.
 internal fn History.apply(edit self, batch: Batch) fails Problem {
+  proved require @position == batch.commit.previous
   claim if fails { identical(self, old self) }
   claim if succeeds { @is_next(old self, batch) }
   claim succeeds == (old self).suits(batch)
   claim @continues(old self)
 
-  commit = batch.commit
-  if commit.previous != @position { fail :gap(applied: @position, previous: commit.previous) }
-
   // Everything that can be refused is worked out before anything is changed.
   changed = @changed_rows(batch)
   stamp = batch.stamp()
-  @position = commit.position
+  @position = batch.commit.position
   for key, row in changed {
     invariant every other: Text {
       if changed.has(other) and not _rest.has(other) {

@@ -84,12 +84,6 @@ test "an earlier date is accepted where no versions would overlap" {
   expect history.current("bo")?.start == stamp(20, 2)
 }
 
-test "a batch that doesn't follow the last one is refused" {
-  var history = ann_in_oslo()
-  expect history.apply(batch_after(20, 5, [])) fails :gap(applied: 10, previous: 20)
-  expect history.apply(batch_after(5, 5, [])) fails :gap(applied: 10, previous: 5)
-}
-
 test "the rows to save are those that were opened or closed since the last save" {
   var history = ann_in_oslo()
   history.commit(5, [event(11, "ann", :update, city("Rome")), event(12, "bo", :insert)])

@@ -4,7 +4,7 @@ pub module
 
 part proofs/versions
 
-import ./batch { Batch, PartialBatch, adding_a_record_of_the_batch, counting_shows_what_is_missing }
+import ./batch { Batch, PartialBatch, adding_a_record_of_the_batch, all_of_a_batch_is_whole }
 import ./feed { Feed, Page, Position, Record }
 import ./history
 import ./problem
@@ -20,6 +20,7 @@ pub type RestoreError = history.RestoreError
 // Keeps a history up to date. It holds the records of a batch back until all of them have arrived.
 pub type Loader { pub readonly history: History, pending: PartialBatch = PartialBatch() }
   claim not @pending.is_whole()
+  claim if @pending.commit is some(commit) { commit.previous == @history.position }
 
 // What became of a record.
 pub type Outcome =
@@ -110,6 +111,13 @@ pub fn Loader.receive(edit self, take record: Record) -> ignorable Outcome fails
 
   var pending = replace(edit @pending, PartialBatch())
   pending.add(record)
+
+  // This can't wait until the batch is whole. If the history's position is inside the batch, its
+  // first events are skipped, so it never would be.
+  if pending.commit is some(commit) and commit.previous != @position() {
+    fail :gap(applied: @position(), previous: commit.previous)
+  }
+
   spec arrived = pending
   prove every expected: Batch {
     if (old self).awaits(expected) and expected.has(old record) {

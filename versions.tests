@@ -41,6 +41,14 @@ test "a lost batch is noticed, and reading again recovers" {
   expect loader == loaded(log)
 }
 
+test "a batch that doesn't follow the last one is refused, whole or not" {
+  var loader = loaded(log[..2])
+  previous = each(5, 20)
+  stray = commit(previous, previous + 10, event_count: each(0, 1), day_number: 5)
+  expect loader.receive(:commit(stray)) fails :gap(applied: 10, previous)
+  expect loader == loaded(log[..2])
+}
+
 test "a lost event is noticed, and reading again recovers" {
   var loader = loaded(log[1..2])
   expect loader.receive(log[2]) fails :unfinished_batch(1)

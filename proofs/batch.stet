@@ -1,5 +1,13 @@
 part of batch
 
+pub proof fn all_of_a_batch_is_whole(partial: PartialBatch, batch: Batch) {
+  claim if partial.has_all_of(batch) { partial.is_whole() }
+
+  if partial.has_all_of(batch) {
+    pigeonhole(batch.events, event => event.position, partial.events.keys())
+  }
+}
+
 // Part of a batch has as many events as the batch only if it has them all.
 pub proof fn counting_shows_what_is_missing(partial: PartialBatch, batch: Batch) {
   require partial.is_part_of(batch)
@@ -9,9 +17,8 @@ pub proof fn counting_shows_what_is_missing(partial: PartialBatch, batch: Batch)
   spec arrived = partial.events.keys()
   spec expected = batch.events.map(event => event.position)
   pigeonhole(arrived, position => position, expected)
-  if partial.has_all_of(batch) {
-    pigeonhole(batch.events, event => event.position, arrived)
-  } else if partial.is_whole() {
+  all_of_a_batch_is_whole(partial, batch)
+  if partial.is_whole() {
     prove every event in batch.events { partial.events.has(event.position) }
   }
 }
