@@ -156,6 +156,17 @@ test "rows that no run of batches could leave are refused" {
   expect History.restore(40, broken[each(0..broken.size)]) fails :broken_sequence("ann")
 }
 
+test "rows that would make a replaced key seem deleted are refused" {
+  [oslo, rome, lima] = ann_deleted_and_back().versions("ann").list() else panic("there are three")
+  with_holes: List<List<Version>> = [
+    [oslo, lima],
+    [oslo, Version { ..rome, start: stamp(20, 6) }],  // It starts a day after the other ends.
+    [oslo, Version { ..rome, start: stamp(25, 5) }],  // It starts at a later commit.
+  ]
+
+  expect History.restore(40, with_holes[each(0..3)]) fails :broken_sequence("ann")
+}
+
 test "a row at position 0 is refused, since the whole table would leave it out" {
   row = Version { key: "ann", columns: city("Oslo"), start: stamp(0, 1) }
   expect History.restore(each(0, 10), [row]) fails :starts_at_zero("ann")
