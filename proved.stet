@@ -132,6 +132,22 @@ pub proof fn no_query_finds_two_rows(history: History, key: Text, time: Moment, 
     and history.versions(key)[j].is_valid_at(time))
 }
 
+// Once one of a key's versions has started, a lookup finds the key until it's deleted.
+pub proof fn only_a_delete_hides_a_key(history: History, key: Text, time: Moment, at: Size) {
+  spec versions = history.versions(key)
+
+  require at < versions.size, versions[at].start.time <= time
+
+  claim history.as_of(key, time) is not none
+    or any later in at..versions.size { versions[later].end is :deleted(end) and end.time <= time }
+
+  decreases versions.size - at
+
+  if at + 1 < versions.size and versions[at + 1].start.time <= time {
+    only_a_delete_hides_a_key(history, key, time, at + 1)
+  }
+}
+
 // No two versions have the same key and start position, so saving one never overwrites another.
 pub proof fn no_row_overwrites_another(history: History, a: Text, i: Size, b: Text, j: Size) {
   require i < history.versions(a).size, j < history.versions(b).size, a != b or i != j
