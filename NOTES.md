@@ -28,4 +28,4 @@ The spec leaves these open. Each says what the package does today.
 - After a refusal, the records that were being held are dropped, so their batch has to be read again.
 - A feed whose latest commit is behind the history, as a lagging replica's is, counts as caught up.
 - A read has 30 seconds. Part of a page that arrives as they run out is still used.
-- `History.restore` refuses rows that overlap, rows that are newer than the saved position or start at position 0, and a key whose latest row says that it was replaced.
+- `History.restore` refuses rows that overlap, rows that are newer than the saved position or start at position 0, and a row that says it was replaced, unless the key's next row starts at that very commit and time.

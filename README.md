@@ -84,7 +84,7 @@ These hold for any records, rows and answers from the feed, whenever the call re
 - It fails only if a read gave no page or a record was refused.
 
 **Looking up, saving and restoring**
-- `current` and `as_of` give the key's version that's open, or valid at that time, and none if there isn't one.
+- `current` and `as_of` give the key's version that's open, or valid at that time, and none if there isn't one. From the start of a key's oldest version in the history, `as_of` finds the key unless it was deleted.
 - `changed_after` lists just the versions that were opened or closed since then, each once. With 0, that's all of them.
 - No two versions have the same key and start position. If a table had just a history's rows, then writing the changes since that position gives it just the new history's rows.
 - A restored history has the position and just the rows that it was given, each under its own key. A history's whole table is always accepted, in any order, and gives back the same versions.

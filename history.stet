@@ -20,7 +20,7 @@ pub type History {
 
 // Why a key's saved rows can't be restored.
 pub type RestoreError =
-  // They overlap, or the latest one is missing.
+  // They overlap, or one says that it was replaced and its replacement is missing.
   | broken_sequence(key: Text)
   // One is newer than the saved position, so its events would be applied twice.
   | ahead_of_position(key: Text)
@@ -30,7 +30,7 @@ pub type RestoreError =
 pub RestoreError is Shown {
   fn text(self) -> Text {
     match self {
-      :broken_sequence(key) => "the saved versions of {key} overlap, or lack the latest one"
+      :broken_sequence(key) => "the saved versions of {key} overlap, or one is missing"
       :ahead_of_position(key) => "a saved version of {key} is newer than the saved position"
       :starts_at_zero(key) => "a saved version of {key} starts at position 0, where no commit is"
     }

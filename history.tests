@@ -110,6 +110,11 @@ test "a history is restored from its rows in any order" {
   expect History.restore(40, rows) == history
 }
 
+test "any number of a key's oldest versions may be left out" {
+  kept = ann_deleted_and_back().versions("ann")[each(0..=3)..].list()
+  expect History.restore(40, kept).versions("ann") == kept
+}
+
 test "a key's latest version is enough to go on loading" {
   var whole = ann_deleted_and_back()
   var trimmed = History.restore(40, whole.versions("ann")[2..])
@@ -177,7 +182,7 @@ test "a row at position 0 is refused, since the whole table would leave it out" 
 
 test "a refusal to restore names the key" {
   expect "{RestoreError.broken_sequence("ann")}"
-    == "the saved versions of ann overlap, or lack the latest one"
+    == "the saved versions of ann overlap, or one is missing"
   expect "{RestoreError.ahead_of_position("ann")}"
     == "a saved version of ann is newer than the saved position"
   expect "{RestoreError.starts_at_zero("ann")}"

@@ -6,12 +6,14 @@ import ./version { Stamp, Version }
 // The versions are oldest first.
 pub type Timeline { pub readonly versions: List<Version> = [] }
   claim are_in_sequence(@versions)
-  claim if @versions.last() is some(last) { last.end is not :replaced(_) }
+  claim every at, version in @versions {
+    if version.end is :replaced(end) { @versions.get(at + 1)?.start == end }
+  }
 
 pub fn Timeline.new() -> Timeline { Timeline {} }
 
-// Rebuilds a timeline from saved versions, or returns none if no run of batches could leave them.
-// Older versions may be left out.
+// Rebuilds a timeline from saved versions, or returns none if they're out of sequence or one lacks
+// its replacement. The oldest versions may be left out.
 pub fn Timeline.restore(take saved: List<Version>) -> Timeline? {
   claim if result is some(timeline) { is_permutation(timeline.versions, old saved) }
   claim every original: Timeline {
@@ -33,10 +35,11 @@ pub fn Timeline.restore(take saved: List<Version>) -> Timeline? {
     if at > 0 and not (try versions[at - 1].closed()).is_no_later_than(version.start) {
       return none
     }
+
+    // Without the version that replaced it, the key would seem to have been deleted.
+    if version.end is :replaced(end) and versions.get(at + 1)?.start != end { return none }
   }
 
-  // Without the version that replaced it, the key would seem to have been deleted.
-  if versions.last() is some(last) and last.end is :replaced(_) { return none }
   Timeline { versions }
 }
 
