@@ -2,7 +2,7 @@
 
 import tasks
 import versions { Loader, Progress, ReadError }
-import versions/feed { Columns, Feed, Position, delete, insert, update }
+import versions/feed { Columns, Feed, Page, Position, Record, delete, insert, update }
 import ../samples { city, day }
 
 with feed
@@ -128,6 +128,30 @@ test "a loader waits at a stop, and finishes the batch when the feed goes on" (s
 
   Feed.heal()
   expect catch_up(edit loader) == :caught_up and loader == expected
+}
+
+// The fake sends one new batch at a time, but a real feed may fill a page with several, and part of
+// another. This is the rest of the log, with its last `missing` records left out.
+fn long_page(after: Position, missing: Size) -> Feed.read {
+  var records = List<Record>()
+  for end in [0, 30, 70] {
+    :page(page) = Feed.read("log.example.com", end) else panic("the fake always answers")
+    if end >= after { records.extend(page.records) }
+  }
+
+  :page(Page { records: records[..records.size - missing], head: Feed.head })
+}
+
+test "a page may hold several batches, and end anywhere" (seed: Int) {
+  commit_three_batches()
+  expected = loaded()
+  Feed.replay(each(0, 4))
+  Feed.reorder(seed)
+  missing = each(0..=6)
+
+  var loader = Loader()
+  progress = loader.catch_up(after => long_page(after, if after == 0 { missing } else { 0 }))
+  expect progress == :caught_up and loader == expected
 }
 
 test "reads that are lost or late change nothing in the end" {
