@@ -20,7 +20,9 @@ fn refresh(saved_position: Position, saved_rows: [Version]) -> (List<Version>, P
 }
 ```
 
-Write the rows and the position **in one transaction**, replacing any row that has the same `key` and `start.position`. A loader that keeps running can call `catch_up` again, with no need to restore.
+Write the rows and the position **in one transaction**, replacing any row that has the same `key` and `start.position`. If two runs can overlap, have that transaction check that the saved position is still the one that its run began with, or the slower run could reopen a closed version.
+
+If `catch_up` fails, this example saves nothing, and the next run reads it all again. To keep the batches before the failure, catch it and save as usual. A loader that keeps running can call `catch_up` again, with no need to restore.
 
 You provide the `Feed` port, whose one operation dials your log's host and returns a page of records. [demo/main.stet](demo/main.stet) is a whole program with a provider, which `stet build demo/main.stet` builds.
 
@@ -33,14 +35,16 @@ You provide the `Feed` port, whose one operation dials your log's host and retur
 | `history.changed_after(position)` | Lists the versions that were opened or closed since then. With 0, it's the whole table. |
 | `History.restore(position, rows)` | Rebuilds a history. Each key's latest row is enough, even if that one is deleted. |
 
-A `Version` has a `key`, its `columns`, a `start` and an `end`, which is `:open`, `:replaced(stamp)` or `:deleted(stamp)`. A start or a stamp is a commit's position and time. The history is kept in memory.
+A `Version` has a `key`, its `columns`, a `start` and an `end`, which is `:open`, `:replaced(stamp)` or `:deleted(stamp)`. A start or a stamp is a commit's position and time. The history is kept in memory. It knows only the rows that it was restored from and those loaded since, so if you left older ones out, `as_of` gives none for their time and `changed_after(0)` lacks them.
 
 ## The feed
 - An `Event` has a log position, a batch id, a key, an operation and columns, whose values are text or null. An insert has the whole row, and an update has just what changed.
 - Each batch also has a `Commit`, with its time, its number of events and the position of the commit before it. A batch is held back until its commit and all of its events have arrived.
 - Batches come in log order. Records may be repeated, or reordered within their batch.
 
-A batch is refused with a `Problem` if the feed has lost or contradicted something, if it updates a key that doesn't exist, or if it's dated before the last change to a key that it changes. Earlier batches stay applied. To try again, read from `loader.position()`.
+A batch is refused with a `Problem` if its records contradict each other, if it doesn't follow the last one, if another begins before it's whole, if it updates a key that doesn't exist, or if it's dated before the last change to a key that it changes. Earlier batches stay applied. To try again, read from `loader.position()`.
+
+A record that the feed has lost for good looks like one that's late, until a later batch arrives. If none does, `catch_up` says `:stalled` every time, so raise an alarm if that goes on at one position.
 
 ## Testing your loader
 A test that says `with feed` gets a fake feed. Its faults can be combined.

@@ -92,7 +92,8 @@ pub fn History.current(self, key: Str) -> read Version? {
   (try @timelines.get(key)).current()
 }
 
-// The version that a key had at this time, or none if it didn't exist then.
+// The version that a key had at this time, or none if it didn't exist then, or if that version was
+// left out of a restore.
 pub fn History.as_of(self, key: Str, time: Moment) -> read Version? {
   claim if result is some(found) { found.is_valid_at(time) and @has(found) and found.key == key }
   claim every version in @versions(key) {

@@ -133,7 +133,7 @@ test "a deleted latest version still stops a batch that is dated before the dele
     == [Version { key: "ann", columns: city("Lima"), start: stamp(40, 7) }]
 }
 
-test "a date far in the future holds back only the keys that it changed" {
+test "after a date far in the future, only a batch that changes its keys is refused" {
   var history = ann_in_oslo()
   history.commit(1_000_000, [event(11, "bo", :insert)])
   history.commit(5, [event(21, "ann", :delete)])
