@@ -110,3 +110,15 @@ test "a history whose position is inside a batch is refused, and doesn't stall f
   var loader = Loader.resume(History.restore(position, []))
   expect catch_up(edit loader) fails :gap(applied: position, previous: 30)
 }
+
+test "a batch that doesn't fit in one read is loaded" {
+  Feed.commit(day(1), List.filled_by(10, number => insert("customer {number}", [])))
+  var loader = Loader()
+  progress = loader.catch_up(after => {
+    :page(page) = Feed.read("log.example.com", after) else panic("the fake always answers")
+    :page(Page { records: page.records.first_items(5), head: page.head })
+  })
+
+  expect progress == :caught_up and loader.position() == 110
+  expect loader.history.changed_after(0).count(row => row.end is :open) == 10
+}
