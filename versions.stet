@@ -177,9 +177,14 @@ pub fn Loader.catch_up(edit self, read_after: fn(Position) -> Feed.read) -> Prog
       and (result is :caught_up) == (@position() >= first.head)
   }
 
-  // It only gives up after a read that completed no batch.
+  // It only gives up after a read that completed no batch, and had nothing new up to that head.
   claim if succeeds and result is :stalled {
-    last Loader.read_page(reader, _) returned _ and reader.position() == @position()
+    Loader.read_page.calls.first()?.result is some(first)
+      and last Loader.read_page(reader, _) returned final
+      and reader.position() == @position()
+      and every record in final.records {
+        record.position() > first.head or reader.has_record_at(record.position())
+      }
   }
 
   var page = @read_page(read_after)
@@ -232,6 +237,11 @@ internal fn Loader.read_page(self, read_after: fn(Position) -> Feed.read) -> Pag
 // Whether the record is at or below the last applied position, or is being held.
 pub spec fn Loader.has_seen(self, record: Record) -> Bool {
   record.position() <= @position() or @pending.has(record)
+}
+
+// Whether the position has been applied, or a record at it is being held.
+spec fn Loader.has_record_at(self, position: Position) -> Bool {
+  position <= @position() or @pending.events.has(position) or @pending.commit?.position == position
 }
 
 internal spec fn Loader.holds_nothing(self) -> Bool { @pending.is_empty() }
