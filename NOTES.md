@@ -2,18 +2,19 @@
 
 ## Open questions
 The spec leaves these open. Each says what the package does today.
-- **What if a batch takes more than one read's 30 seconds to send?** Each read starts after the last commit, so `catch_up` stalls there every time, and the caller has to pass the records to `receive`. The alternative is a port with a cursor, so that a read can go on in the middle of a batch.
+- **Has a read got further if its cursor moved, but its page has nothing but repeats?** It's taken not to have, since a call that followed such pages might never end. The same loader goes on from that page at its next call. A job that restarts after each stall would stop there each time, so README.md asks a provider for at least one new record in a page.
 - **Is a feed whose latest commit is behind the history an error?** It counts as caught up, as suits a lagging replica. So a log that was reset, or the wrong host's, looks the same until it passes the saved position. The alternative is a third answer from `catch_up`.
 
 ## Rules that must always hold
 1. No event is applied twice. One at or below the last applied position is skipped, so replaying any prefix of the feed changes nothing.
 2. A key has at most one open version, and its versions never overlap in time, whatever the log's clock does. A replaced version ends just where the next starts.
 3. A batch gives a key at most one new version, which equals applying that batch's changes in log order. An insert and then a delete leave nothing.
-4. A batch is applied whole or not at all, and none is passed over.
+4. A batch is applied whole or not at all, and none is passed over. The position to save is the last applied commit, so half a batch is never saved.
 5. The past isn't rewritten. A closed version never changes, and an open one can only be closed.
 6. A restart loses nothing and adds nothing. The rows to save are the versions that changed, each once, and restoring them gives the same history back.
 7. A sound batch is never refused, however its records are repeated or reordered.
 8. A loader never goes on waiting for a batch that it has been sent in full.
+9. Where the pages end never changes the history that a feed gives. One call of `catch_up` loads a sound batch of any size, says `:stalled` only after a read that got no further, and always ends.
 
 ## Other rules
 - Each batch has a commit record, which gives its number of events, its time and the position of the commit before it. That's how a reader knows that the batch is whole.
@@ -29,7 +30,8 @@ The spec leaves these open. Each says what the package does today.
 - A null column differs from an absent one, and the order of columns doesn't matter.
 - A record at or below the last applied position is skipped without a look at what it holds.
 - A commit that doesn't follow the last applied one is refused as a `gap` when it arrives, even if its batch isn't whole. So is the commit of a batch that the saved position falls inside.
-- After a refusal, the records that were being held are dropped, so their batch has to be read again.
+- After a refusal, the records that were being held are dropped with the cursor, so their batch has to be read again.
+- A read gets further if it completes a batch, or has a record at a position that this call hasn't read since it last applied one. Records past the first page's head don't count, and nor does a cursor that moves, since either could go on forever.
 - A read has 30 seconds. Part of a page that arrives as they run out is still used.
 - `History.restore` refuses rows that overlap, rows that are newer than the saved position or start at position 0, and a row that says it was replaced, unless the key's next row starts at that very commit and time.
 - No row is at position 0. To seed a table, stamp a snapshot's rows with the commit that it was taken at, or feed them in as a first batch.

@@ -12,7 +12,7 @@ import acme/versions/feed { Feed, Position }
 // them. For a new table, pass 0 and no rows.
 fn refresh(saved_position: Position, saved_rows: [Version]) -> (List<Version>, Position) {
   var loader = Loader.resume(History.restore(saved_position, saved_rows))
-  if loader.catch_up(after => Feed.read("log.example.com", after)) is :stalled {
+  if loader.catch_up(from => Feed.read("log.example.com", from)) is :stalled {
     Log.line("the feed stopped early, so the rest waits for the next run")
   }
 
@@ -22,14 +22,12 @@ fn refresh(saved_position: Position, saved_rows: [Version]) -> (List<Version>, P
 
 Write the rows and the position **in one transaction**, replacing any row that has the same `key` and `start.position`. If two runs can overlap, have that transaction check that the saved position is still the one that its run began with, or the slower run could reopen a closed version.
 
-If `catch_up` fails, this example saves nothing, and the next run reads it all again. To keep the batches before the failure, catch it and save as usual. A loader that keeps running can call `catch_up` again, with no need to restore.
-
-You provide the `Feed` port, whose one operation dials your log's host and returns a page of records. [demo/main.stet](demo/main.stet) is a whole program with a provider, which `stet build demo/main.stet` builds.
+If `catch_up` fails, this example saves nothing, and the next run reads it all again. To keep the batches before the failure, catch it and save as usual. A loader that keeps running can call `catch_up` again, with no need to restore, and goes on where its last page ended. After a restart or a refusal, reading begins at the last applied commit.
 
 | Call | What it does |
 |-|-|
 | `Loader()`, `Loader.resume(history)` | Starts at the log's beginning, or from a history. |
-| `loader.catch_up(read_after)` | Reads until it has all that the log had at the first read, or a read completes no batch. |
+| `loader.catch_up(read_from)` | Reads until it has all that the log had at the first read, or a read gets no further. |
 | `loader.receive(record)` | Takes in one record, for a feed that is pushed to you. |
 | `history.current(key)`, `as_of(key, time)`, `versions(key)` | Looks up a key's open version, its version at some time, or all of them. |
 | `history.changed_after(position)` | Lists the versions that were opened or closed since then. With 0, it's the whole table. |
@@ -45,6 +43,13 @@ A `Version` has a `key`, its `columns`, a `start` and an `end`, which is `:open`
 A batch is refused with a `Problem` if its records contradict each other, if it doesn't follow the last one, if another begins before it's whole, if it updates a key that doesn't exist, or if it's dated before the last change to a key that it changes. Earlier batches stay applied. To try again, read from `loader.position()`.
 
 A record that the feed has lost for good looks like one that's late, until a later batch arrives. If none does, `catch_up` says `:stalled` every time, so raise an alarm if that goes on at one position.
+
+## Writing a provider
+You provide the `Feed` port, whose one operation, `read(host, from)`, dials your log's host and returns a `Page` within 30 seconds. [demo/main.stet](demo/main.stet) is a whole program with a provider, which `stet build demo/main.stet` builds. A provider has to do these things:
+- **Begin at `from.cursor`.** If there's none, or you can't use it any more, begin with the batch that follows the commit at `from.after`.
+- **Say where the page ended, in `next`.** The page may end anywhere, and the next read gets `next` back as its cursor. It's any text that lets you go on without leaving a record out, such as an offset or your log's page token. The last record's position won't do if records can be out of order. An empty page gives back the cursor that it got, and a page that ends between batches needs none.
+- **Send at least one new record, if there is one.** Repeats may come on top. A page that only has what this call has already read makes `catch_up` say `:stalled`.
+- **Give the position of the log's latest commit as `head`,** however early the page ends.
 
 ## Testing your loader
 A test that says `with feed` gets a fake feed. Its faults can be combined.
@@ -82,9 +87,11 @@ These hold for any records, rows and answers from the feed, whenever the call re
 - A loader never goes on waiting for a batch that it has been sent in full. Sound or not, and whatever else is sent, it gets past that batch or refuses a record.
 - A closed version never changes, and an open one is only closed, at its batch's commit.
 
-**Catching up,** as `loader.catch_up(after => Feed.read(host, after))`, whatever the reads answer
+**Catching up,** as `loader.catch_up(from => Feed.read(host, from))`, whatever the reads answer
 - The position never goes back and the past is kept, even if the call fails.
-- It says `:caught_up` just when the position has reached the `head` of the first page. It says `:stalled` only if its last read completed no batch. Either way, it has taken in every record that it read, and no others.
+- It says `:caught_up` just when the position has reached the `head` of the first page. It says `:stalled` only if its last read completed no batch, and had no record at a new position up to that head. Either way, it has taken in every record that it read, and no others.
+- Each read is given the last applied position, and each after a call's first is given the cursor of the page before. After a refusal, the next read is given none.
+- It stops reading in the end, even if the log keeps growing or a batch never ends, so long as each read returns.
 - It fails only if a read gave no page or a record was refused.
 
 **Looking up, saving and restoring**
@@ -98,6 +105,7 @@ The proofs stop at the package's edge. They don't cover your provider, whether a
 ## What's only tested
 - That each key's latest row is enough to restore from and go on loading.
 - Which `Problem`, `ReadError` or `RestoreError` a refusal gives, and its message.
+- That where the pages end doesn't change the history, and that a later call goes on from the last page's cursor.
 - The fake feed, and that `catch_up` gets all the way through a feed with its faults. A loader that faces replays, reordering, stops and restarts is compared with a model that takes snapshots of the source table.
 - Speed. A script loads a million events, in one batch and in many, in a few seconds each.
 

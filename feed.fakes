@@ -74,9 +74,10 @@ pub fn FakeFeed.heal(edit self) { @faults = Faults {} }
 
 pub FakeFeed is Feed {
   // A page has just one new batch, so that a loader has to keep reading.
-  fn read(self, _host: Host, after: Position) -> Feed.read {
+  fn read(self, _host: Host, from: Bookmark) -> Feed.read {
     if sim.should_fail("the feed is unavailable") { return :unavailable }
 
+    after = from.after
     next = @batches.partition_point(batch => batch.end <= after)
     fresh = @delivered(next).filter(record => record.position() > after)
     :page(Page { records: @repeats(next, after) + fresh, head: @head })

@@ -5,13 +5,27 @@ pub module
 import net { Host }
 
 pub port Feed {
-  // Reads the batches that come after a position, from the log on this host. The page has at least
-  // one whole batch if there is one, unless the feed is cut off. It may also repeat older records.
-  read(host: Host, after: Position) dials host within 30s -> page(Page) | unavailable
+  // Reads the next page of the log on this host. The page may end anywhere, but has at least one
+  // new record if there is one, unless the feed is cut off. It may also repeat older records.
+  read(host: Host, from: Bookmark) dials host within 30s -> page(Page) | unavailable
 }
 
-// `head` is the position of the log's latest commit, even if the records stop short of it.
-pub data Page { records: List<Record>, head: Position }
+// Where a read begins. That's at the cursor, or after the position if there's no cursor or it can't
+// be used any more.
+pub data Bookmark {
+  after: Position,         // The position of the last commit that the reader has applied.
+  cursor: Cursor? = none,  // The `next` of the page before.
+}
+
+pub data Page {
+  records: List<Record>,
+  head: Position,  // The position of the log's latest commit, even if the records stop short of it.
+  next: Cursor? = none,  // Where this page ended. A page that ends between batches needs none.
+}
+
+// A provider's own note of how far it has sent, such as an offset or a page token. A position
+// wouldn't do, since a batch's records may arrive in any order.
+pub type Cursor = Text
 
 // A place in the log. Positions rise, but needn't be consecutive. No record is at 0, which stands
 // for the start of the log.

@@ -1,5 +1,8 @@
 // Laws about several calls. This file is only here for its proofs, and users can't import it.
 
+// This is what has `catch_up` proved to stop reading.
+must terminate
+
 import net { Host }
 import ./batch { Batch }
 import ./feed { Feed, Page, Position, Record }
@@ -96,25 +99,26 @@ pub fn catch_up_with_any_feed(edit loader: Loader, host: Host) -> Progress {
   }
 
   claim if succeeds and result is :stalled {
-    last Feed.read(_, after) returned _ and after == loader.position()
+    last Feed.read(_, from) returned _ and from.after == loader.position()
   }
 
   claim if fails {
     Loader.receive failed _ or (last Feed.read returned answer and page_in(answer) is none)
   }
 
-  loader.catch_up(after => Feed.read(host, after))
+  loader.catch_up(from => Feed.read(host, from))
 }
 
 // `catch_up` claims to take in every record that `read_page` returns. Those are all that the feed
 // sent.
 pub fn a_page_is_read_unaltered(loader: Loader, host: Host) -> Page {
   claim Feed.read.calls.size == 1
-  claim last Feed.read(_, after) returned answer
-    and after == loader.position()
+  claim last Feed.read(_, from) returned answer
+    and from.after == loader.position()
+    and from == loader.bookmark()
     and if succeeds { identical(page_in(answer), some(result)) } else { page_in(answer) is none }
 
-  loader.read_page(after => Feed.read(host, after))
+  loader.read_page(from => Feed.read(host, from))
 }
 
 spec fn page_in(answer: Feed.read) -> Page? {

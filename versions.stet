@@ -5,7 +5,7 @@ pub module
 part proofs/versions
 
 import ./batch { Batch, PartialBatch, adding_a_record_of_the_batch, all_of_a_batch_is_whole }
-import ./feed { Feed, Page, Position, Record }
+import ./feed { Bookmark, Cursor, Feed, Page, Position, Record }
 import ./history
 import ./problem
 import ./version
@@ -18,7 +18,11 @@ pub type Problem = problem.Problem
 pub type RestoreError = history.RestoreError
 
 // Keeps a history up to date. It holds the records of a batch back until all of them have arrived.
-pub type Loader { pub readonly history: History, pending: PartialBatch = PartialBatch() }
+pub type Loader {
+  pub readonly history: History,
+  pending: PartialBatch = PartialBatch(),
+  cursor: Cursor? = none,  // Where the last page ended.
+}
   claim not @pending.is_whole()
   claim if @pending.commit is some(commit) { commit.previous == @history.position }
 
@@ -31,7 +35,7 @@ pub type Outcome =
 // Where a run of reads ended.
 pub type Progress =
   | caught_up
-  | stalled  // The log has more, but a read completed no batch. Try again later.
+  | stalled  // The log has more, but a read got no further. Try again later.
 
 // A read of the feed gave no page. It's safe to try again.
 pub type ReadError = unavailable | timed_out | canceled | malformed
@@ -61,7 +65,7 @@ pub fn Loader.resume(take saved: History) -> Loader {
   Loader { history: saved }
 }
 
-// The position of the last commit that was applied. Read the feed from after it.
+// The position of the last commit that was applied. Save it with the history's rows.
 pub fn Loader.position(self) -> Position { @history.position }
 
 // Takes in the feed's next record. If that fails, the history is unchanged and the records that
@@ -109,7 +113,9 @@ pub fn Loader.receive(edit self, take record: Record) -> ignorable Outcome fails
 
   if record.position() <= @position() { return :skipped }
 
+  // The cursor is past the held records, so it's only kept if they are.
   var pending = replace(edit @pending, PartialBatch())
+  cursor = @cursor.take()
   pending.add(record)
 
   // This can't wait until the batch is whole. If the history's position is inside the batch, its
@@ -130,6 +136,7 @@ pub fn Loader.receive(edit self, take record: Record) -> ignorable Outcome fails
 
   batch = pending.take_if_whole() else {
     @pending = pending
+    @cursor = cursor
     return :held
   }
 
@@ -150,13 +157,14 @@ pub fn Loader.receive(edit self, take record: Record) -> ignorable Outcome fails
 }
 
 // Reads the feed until the history has every batch that the log had at the first read. If it fails,
-// the batches that it had already applied stay applied.
+// the batches that it had already applied stay applied. Each read goes on where the last one ended,
+// even in a later call, except that after a refusal it begins at the last applied commit.
 //
-//     progress = loader.catch_up(after => Feed.read("log.example.com", after))
+//     progress = loader.catch_up(from => Feed.read("log.example.com", from))
 //
 // The caller makes the call of the port, because a package that dials a host has to be trusted with
 // all of its program's rights.
-pub fn Loader.catch_up(edit self, read_after: fn(Position) -> Feed.read) -> Progress
+pub fn Loader.catch_up(edit self, read_from: fn(Bookmark) -> Feed.read) -> Progress
     fails Problem | ReadError {
   claim @history.continues(old @history)
   claim fails == (Loader.read_page failed _ or Loader.receive failed _)
@@ -177,6 +185,17 @@ pub fn Loader.catch_up(edit self, read_after: fn(Position) -> Feed.read) -> Prog
       and (result is :caught_up) == (@position() >= first.head)
   }
 
+  // Each read goes on from the page before, and a refusal drops the cursor.
+  claim before Loader.read_page(reader, _) {
+    if Loader.read_page called {
+      last Loader.read_page returned earlier and reader.cursor == earlier.next
+    } else {
+      reader.cursor == old @cursor
+    }
+  }
+
+  claim if Loader.receive failed _ { @holds_nothing() }
+
   // It only gives up after a read that completed no batch, and had nothing new up to that head.
   claim if succeeds and result is :stalled {
     Loader.read_page.calls.first()?.result is some(first)
@@ -187,25 +206,51 @@ pub fn Loader.catch_up(edit self, read_after: fn(Position) -> Feed.read) -> Prog
       }
   }
 
-  var page = @read_page(read_after)
+  var page = @read_page(read_from)
   goal = page.head
+
+  // The positions that this call has read since it last applied a batch. The held records can't
+  // show whether a read got further, as the reading may have begun before them. Positions past the
+  // goal don't count, or a feed that never sent a commit could keep the call going forever.
+  var reached = Set<Position>()
   loop {
-    decreases goal - @position()
+    decreases (goal - @position(), goal + 1 - reached.size)
+    invariant every position in reached { position <= goal and @has_record_at(position) }
+    invariant last Loader.read_page(reader, _) returned latest
+      and identical(reader, self)
+      and identical(latest, page)
+
     invariant every Loader.read_page returned read {
       every record in read.records { @has_seen(record) or page.records.has(record) }
     }
 
     start = @position()
+    further = page.records
+      .map(record => record.position())
+      .filter(position => position <= goal and not reached.has(position))
+
+    spec earlier = self
     @receive_all(take page.records)
+    proof @still_has_records_of(earlier)
+    @cursor = page.next
     if @position() >= goal { return :caught_up }
-    if @position() <= start { return :stalled }
-    page = @read_page(read_after)
+    if @position() > start {
+      reached = Set()
+    } else if further.is_empty() {
+      return :stalled
+    } else {
+      reached.extend(further)
+      proof pigeonhole_in_range(reached.keys(), position => position, 0, goal + 1)
+    }
+
+    page = @read_page(read_from)
   }
 }
 
 fn Loader.receive_all(edit self, take records: List<Record>) fails Problem {
   claim @history.continues(old @history)
   claim fails == Loader.receive failed _
+  claim if fails { @holds_nothing() }
   claim if succeeds {
     every record: Record {
       if (old records).has(record) or (old self).has_seen(record) { @has_seen(record) }
@@ -223,8 +268,10 @@ fn Loader.receive_all(edit self, take records: List<Record>) fails Problem {
   }
 }
 
-internal fn Loader.read_page(self, read_after: fn(Position) -> Feed.read) -> Page fails ReadError {
-  match read_after(@position()) {
+internal fn Loader.bookmark(self) -> Bookmark { Bookmark { after: @position(), cursor: @cursor } }
+
+internal fn Loader.read_page(self, read_from: fn(Bookmark) -> Feed.read) -> Page fails ReadError {
+  match read_from(@bookmark()) {
     // Part of a page is safe to use, and may be all that a slow feed ever delivers.
     :page(page) | :cut_short(:page(page)) => page
     :unavailable => fail :unavailable
@@ -244,7 +291,7 @@ spec fn Loader.has_record_at(self, position: Position) -> Bool {
   position <= @position() or @pending.events.has(position) or @pending.commit?.position == position
 }
 
-internal spec fn Loader.holds_nothing(self) -> Bool { @pending.is_empty() }
+internal spec fn Loader.holds_nothing(self) -> Bool { @pending.is_empty() and @cursor is none }
 
 // Whether the batch can be applied next, and any records that are being held are its own.
 internal spec fn Loader.awaits(self, batch: Batch) -> Bool {

@@ -2,12 +2,12 @@
 
 import net { Host }
 import versions { History, Loader, Version }
-import versions/feed { Columns, Commit, Event, Feed, Operation, Page, Position, Record }
+import versions/feed { Bookmark, Columns, Commit, Event, Feed, Operation, Page, Position, Record }
 
 // This is the part that a real loader keeps. The caller saves the rows and `loader.position()` in
 // one transaction.
 fn load(edit loader: Loader, saved_position: Position) -> List<Version> {
-  if loader.catch_up(after => Feed.read("log.example.com", after)) is :stalled {
+  if loader.catch_up(from => Feed.read("log.example.com", from)) is :stalled {
     Console.print("The feed stopped in the middle of a batch.")
   }
 
@@ -44,13 +44,15 @@ fn print_rows(title: Str, rows: [Version]) {
 
 fn date(time: Moment) -> Text { "{time}"[..10] }
 
-// A real provider would ask the host for the records after the position. This one sends all that it
-// has on every read.
+// It sends two records a read, and its cursor is how many it has sent. With no cursor it replays
+// from its beginning, where a real provider would ask the host for the records after `from.after`.
 type SampleFeed { records: List<Record> }
 
 SampleFeed is Feed {
-  fn read(self, _host: Host, _after: Position) -> Feed.read {
-    :page(Page { records: @records, head: 9 })
+  fn read(self, _host: Host, from: Bookmark) -> Feed.read {
+    sent = from.cursor?.to_int() else 0
+    records = @records[sent..].first_items(2)
+    :page(Page { records, head: 9, next: "{sent + records.size}" })
   }
 }
 

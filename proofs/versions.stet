@@ -9,3 +9,17 @@ internal proof fn Loader.has_not_seen_all_of(self, batch: Batch) {
 
   all_of_a_batch_is_whole(@pending, batch)
 }
+
+proof fn Loader.still_has_records_of(self, earlier: Loader) {
+  require earlier.position() <= @position()
+  require every record: Record {
+    if earlier.has_seen(record) { @has_seen(record) }
+  }
+
+  claim every position: Position {
+    if earlier.has_record_at(position) { @has_record_at(position) }
+  }
+
+  prove every _, event in earlier.pending.events { @has_seen(:event(event)) }
+  prove if earlier.pending.commit is some(commit) { @has_seen(:commit(commit)) }
+}

@@ -1,11 +1,11 @@
 import versions { History, Loader, Progress, ReadError }
-import versions/feed { Feed, Page, delete, insert, update }
+import versions/feed { Bookmark, Feed, Page, delete, insert, update }
 import ../samples { city, day }
 
 with feed
 
 fn catch_up(edit loader: Loader) -> Progress {
-  loader.catch_up(after => Feed.read("log.example.com", after))
+  loader.catch_up(from => Feed.read("log.example.com", from))
 }
 
 fn commit_two_batches() {
@@ -17,7 +17,7 @@ test "each read starts after the last applied position" {
   commit_two_batches()
   var loader = Loader()
   expect catch_up(edit loader) == :caught_up
-  expect Feed.read.calls.map(call => call.args.after) == [0, 30]
+  expect Feed.read.calls.map(call => call.args.from.after) == [0, 30]
   expect loader.position() == Feed.head
   expect loader.history.current("ann")?.columns == city("Rome")
 }
@@ -30,9 +30,9 @@ test "an empty log is caught up with at once" {
 test "a log that keeps growing doesn't keep the call from returning" {
   commit_two_batches()
   var loader = Loader()
-  progress = loader.catch_up(after => {
+  progress = loader.catch_up(from => {
     Feed.commit(day(3), [])
-    Feed.read("log.example.com", after)
+    Feed.read("log.example.com", from)
   })
 
   expect progress == :caught_up and loader.position() == 70
@@ -79,8 +79,8 @@ test "a failed read's message says what went wrong" {
 test "a read that fails partway keeps the batches before it" {
   commit_two_batches()
   var loader = Loader()
-  expect loader.catch_up(after => if after == 0 {
-    Feed.read("log.example.com", 0)
+  expect loader.catch_up(from => if from.after == 0 {
+    Feed.read("log.example.com", from)
   } else {
     :unavailable
   }) fails :unavailable
@@ -90,7 +90,8 @@ test "a read that fails partway keeps the batches before it" {
 
 test "a page that arrives as the time runs out is still used" {
   commit_two_batches()
-  :page(page) = Feed.read("log.example.com", 0) else panic("the fake always answers")
+  :page(page) =
+    Feed.read("log.example.com", Bookmark { after: 0 }) else panic("the fake always answers")
   var loader = Loader()
   expect loader.catch_up(_ => :cut_short(:page(page))) == :stalled
   expect loader.position() == 30
@@ -114,9 +115,14 @@ test "a history whose position is inside a batch is refused, and doesn't stall f
 test "a batch that doesn't fit in one read is loaded" {
   Feed.commit(day(1), List.filled_by(10, number => insert("customer {number}", [])))
   var loader = Loader()
-  progress = loader.catch_up(after => {
-    :page(page) = Feed.read("log.example.com", after) else panic("the fake always answers")
-    :page(Page { records: page.records.first_items(5), head: page.head })
+  progress = loader.catch_up(from => {
+    :page(page) = Feed.read("log.example.com", from) else panic("the fake always answers")
+    sent = from.cursor?.to_int() else 0
+    :page(Page {
+      records: page.records[sent..].first_items(5),
+      head: page.head,
+      next: "{sent + 5}",
+    })
   })
 
   expect progress == :caught_up and loader.position() == 110

@@ -2,7 +2,7 @@
 
 import tasks
 import versions { Loader, Progress, ReadError }
-import versions/feed { Columns, Feed, Page, Position, Record, delete, insert, update }
+import versions/feed { Bookmark, Columns, Feed, Page, Position, Record, delete, insert, update }
 import ../samples { city, day }
 
 with feed
@@ -19,12 +19,13 @@ fn commit_three_batches() {
 }
 
 fn positions_read(after: Position) -> List<Int> {
-  :page(page) = Feed.read("log.example.com", after) else panic("the fake always answers")
+  :page(page) =
+    Feed.read("log.example.com", Bookmark { after }) else panic("the fake always answers")
   page.records.map(record => Int(record.position()))
 }
 
 fn catch_up(edit loader: Loader) -> Progress {
-  loader.catch_up(after => Feed.read("log.example.com", after))
+  loader.catch_up(from => Feed.read("log.example.com", from))
 }
 
 fn loaded() -> Loader {
@@ -103,8 +104,10 @@ test "a null reaches the loader as a null" {
 }
 
 test "in a simulation, the fake is sometimes unavailable" {
-  answer =
-    simulate(replay: "error(the_feed_is_unavailable, 1)", () => Feed.read("log.example.com", 0))
+  answer = simulate(
+    replay: "error(the_feed_is_unavailable, 1)",
+    () => Feed.read("log.example.com", Bookmark { after: 0 }),
+  )
   expect answer is :unavailable
 }
 
@@ -135,7 +138,8 @@ test "a loader waits at a stop, and finishes the batch when the feed goes on" (s
 fn long_page(after: Position, missing: Size) -> Feed.read {
   var records = List<Record>()
   for end in [0, 30, 70] {
-    :page(page) = Feed.read("log.example.com", end) else panic("the fake always answers")
+    :page(page) =
+      Feed.read("log.example.com", Bookmark { after: end }) else panic("the fake always answers")
     if end >= after { records.extend(page.records) }
   }
 
@@ -150,7 +154,8 @@ test "a page may hold several batches, and end anywhere" (seed: Int) {
   missing = each(0..=6)
 
   var loader = Loader()
-  progress = loader.catch_up(after => long_page(after, if after == 0 { missing } else { 0 }))
+  progress =
+    loader.catch_up(from => long_page(from.after, if from.after == 0 { missing } else { 0 }))
   expect progress == :caught_up and loader == expected
 }
 

@@ -96,7 +96,7 @@ fn Warehouse.refresh(edit self) {
   for row in @rows.values().sorted_by(row => row.start.position) { latest[row.key] = row }
 
   var loader = Loader.resume(History.restore(@position, latest.values()))
-  _ = loader.catch_up(after => Feed.read("log.example.com", after))
+  _ = loader.catch_up(from => Feed.read("log.example.com", from))
   @save(loader.history)
 }
 
@@ -120,7 +120,7 @@ test "the history is that of snapshots of the source, whatever the faults" (roun
       whole_batches -= 1
     }
 
-    progress = loader.catch_up(after => Feed.read("log.example.com", after))
+    progress = loader.catch_up(from => Feed.read("log.example.com", from))
     expect (progress is :caught_up) == (whole_batches == ends.size - 1)
     expect loader.position() == ends[whole_batches]
     expect_rows(loader.history.changed_after(0), model.tables[whole_batches])

@@ -1,13 +1,19 @@
 // Checks that a loader gets through a log wherever its pages end.
 
 import versions { History, Loader }
-import versions/feed { Feed, Page, Record, delete, insert, update }
+import versions/feed { Bookmark, Event, Feed, Page, Position, Record, delete, insert, update }
 import ../samples { day }
 
 with feed
 
 type BatchSize = Int where 0 <= it <= 8
 type PageSize = Int where 1 <= it <= 12
+
+fn batch_after(after: Position) -> List<Record> {
+  :page(page) =
+    Feed.read("log.example.com", Bookmark { after }) else panic("the fake always answers")
+  page.records
+}
 
 // Commits batches of these sizes to the fake, and returns their records in the order of arrival.
 // Each of three keys is inserted, updated and deleted in turn.
@@ -29,8 +35,7 @@ fn log_of(batch_sizes: [BatchSize]) -> List<Record> {
     )
 
     count += size
-    :page(page) = Feed.read("log.example.com", after) else panic("the fake always answers")
-    log.extend(page.records)
+    log.extend(batch_after(after))
   }
 
   log
@@ -42,21 +47,101 @@ fn history_of(log: [Record]) -> History {
   loader.history
 }
 
+// A provider whose cursor is an index into its log, and which counts the records that it sends.
+data PagedLog { records: List<Record>, head: Position, sent: Int = 0 }
+
+fn PagedLog.page(edit self, from: Bookmark, size: Size) -> Feed.read {
+  start =
+    from.cursor?.to_int() else @records.partition_point(record => record.position() <= from.after)
+  records = @records[start..].first_items(size)
+  @sent += records.size
+  :page(Page { records, head: @head, next: "{start + records.size}" })
+}
+
+// Its batches are at positions 10 to 30, and 40 to 100.
+fn two_batches() -> PagedLog { PagedLog { records: log_of([2, 6]), head: 100 } }
+
 test "where the pages end never changes the history" (
   batch_sizes: List<BatchSize>,
   page_sizes: List<PageSize>,
   seed: Int,
 ) {
   Feed.reorder(seed)
-  log = log_of(batch_sizes)
+  records = log_of(batch_sizes)
 
-  var loader = Loader(), sent = 0, reads = 0
+  var log = PagedLog { records, head: Feed.head }, loader = Loader(), sizes = copy page_sizes
+  expect loader.catch_up(from => log.page(from, sizes.pop() else 1)) == :caught_up
+  expect loader.history == history_of(records) and log.sent == records.size
+}
+
+test "a batch of 200,000 inserts is loaded in one call, and each record is sent once" {
+  Feed.commit(day(1), List.filled_by(200_000, number => insert("customer {number}", [])))
+  var log = PagedLog { records: batch_after(0), head: Feed.head }, loader = Loader()
+  expect loader.catch_up(from => log.page(from, 1000)) == :caught_up
+  expect log.sent == 200_001 and loader.history.changed_after(0).size == 200_000
+}
+
+test "after an empty page or a failed read, the next call goes on where the last page ended" {
+  var log = two_batches(), loader = Loader()
+  stop = each(1..10)
+  expect loader.catch_up(from => log.page(from, Int(log.sent < stop))) == :stalled
+  expect loader.catch_up(_ => :timed_out) fails :timed_out
+  expect loader.catch_up(from => log.page(from, 1)) == :caught_up
+  expect loader.history == history_of(log.records) and log.sent == 10
+}
+
+test "after a refusal, reading begins at the last applied commit" {
+  var log = two_batches(), loader = Loader()
+  stray: Record = :event(Event { position: 110, batch: 3, key: "ann", operation: :delete })
+  expect loader.catch_up(from => log.page(from, Int(log.sent < 6))) == :stalled
+
+  if each(true, false) {
+    expect loader.receive(stray) fails :unfinished_batch(2)
+  } else {
+    page = Page { records: [stray], head: 100, next: "7" }
+    expect loader.catch_up(_ => :page(page)) fails :unfinished_batch(2)
+  }
+
+  expect loader.catch_up(from => log.page(from, 1)) == :caught_up
+  expect loader.history == history_of(log.records) and log.sent == 6 + 7
+}
+
+test "a reading gets past records that the loader already has" {
+  var log = two_batches(), loader = Loader()
+  for record in log.records[..each(1..10)] { loader.receive(record) }
+
+  // With no cursor, this provider replays its log from the beginning.
+  expect loader.catch_up(from => log.page(Bookmark { ..from, after: 0 }, 1)) == :caught_up
+  expect loader.history == history_of(log.records)
+}
+
+test "a page of nothing but repeats stalls one call, and the next goes on from it" {
+  var log = two_batches(), loader = Loader()
+  log.records.insert(5, log.records[4])
+  expect loader.catch_up(from => log.page(from, 1)) == :stalled and log.sent == 6
+  expect loader.catch_up(from => log.page(from, 1)) == :caught_up and log.sent == 11
+  expect loader.history == history_of(log.records)
+}
+
+test "a feed that only moves its cursor doesn't keep the call from returning" {
+  log = two_batches()
+  records = log.records[..each(0, 2, 5)].list()
+  var loader = Loader(), reads = 0
   progress = loader.catch_up(_ => {
-    records = log[sent..].first_items(page_sizes.get(reads) else 1)
-    sent += records.size
     reads += 1
-    :page(Page { records, head: Feed.head })
+    :page(Page { records, head: log.head, next: "{reads}" })
   })
 
-  expect progress == :caught_up and loader.history == history_of(log)
+  expect progress == :stalled and reads <= 3
+}
+
+test "a batch that never ends doesn't keep the call from returning" {
+  var loader = Loader(), reads = 0
+  progress = loader.catch_up(_ => {
+    reads += 1
+    event = Event { position: reads, batch: 1, key: "ann", operation: :delete }
+    :page(Page { records: [:event(event)], head: 50, next: "{reads}" })
+  })
+
+  expect progress == :stalled and reads == 51 and loader.history == History()
 }
