@@ -36,3 +36,4 @@ The spec leaves these open. Each says what the package does today.
 - `History.restore` refuses rows that overlap, rows that are newer than the saved position or start at position 0, and a row that says it was replaced, unless the key's next row starts at that very commit and time.
 - No row is at position 0. To seed a table, stamp a snapshot's rows with the commit that it was taken at, or feed them in as a first batch.
 - A history doesn't know that it was restored from only some rows. If a key's oldest rows, or some that came after a delete, were left out, `as_of` gives none for their time.
+- The fake sends the rest of a batch in the order that its reader began with, even after `reorder` or `heal`.

@@ -52,7 +52,7 @@ You provide the `Feed` port, whose one operation, `read(host, from)`, dials your
 - **Give the position of the log's latest commit as `head`,** however early the page ends.
 
 ## Testing your loader
-A test that says `with feed` gets a fake feed. Its faults can be combined.
+A test that says `with feed` gets a fake feed. Its faults can be combined, and `heal` lifts them all.
 
 ```stet
 import acme/versions/feed { insert, update }
@@ -62,6 +62,7 @@ test "half a batch is never saved" with feed {
   move = Feed.commit(Moment.from_seconds(200), [update("ann", [("city", "Rome")])])
   Feed.replay(5)  // Each read repeats up to five old records.
   Feed.reorder(seed: 1)  // Each batch is shuffled.
+  Feed.limit_pages(1)  // Each read has at most one new record, and any repeats on top.
   Feed.stop_in(move)  // The feed ends in the middle of this batch.
 
   (rows, position) = refresh(0, [])
@@ -106,7 +107,7 @@ The proofs stop at the package's edge. They don't cover your provider, whether a
 - That each key's latest row is enough to restore from and go on loading.
 - Which `Problem`, `ReadError` or `RestoreError` a refusal gives, and its message.
 - That where the pages end doesn't change the history, and that a later call goes on from the last page's cursor.
-- The fake feed, and that `catch_up` gets all the way through a feed with its faults. A loader that faces replays, reordering, stops and restarts is compared with a model that takes snapshots of the source table.
+- The fake feed, and that `catch_up` gets all the way through a feed with its faults. A loader that faces replays, reordering, short pages, stops and restarts is compared with a model that takes snapshots of the source table.
 - Speed. A script loads a million events, in one batch and in many, in a few seconds each.
 
 That a record's position is above 0, and a commit's is above its `previous`, is checked at run time when the record is built.

@@ -21,16 +21,27 @@ fn change(key: Str, operation: Operation, pairs: [(Str, Str?)]) -> Change {
 // It answers for any host. Its faults can be combined, and each lasts until `heal`.
 pub shared type FakeFeed {
   pub readonly head: Position = 0,
+  records: List<Record> = [],
   batches: List<LoggedBatch> = [],
   faults: Faults = Faults {},
 }
 
-data LoggedBatch { end: Position, records: List<Record> }
-data Faults { replay_count: Size = 0, reorder_seed: Int? = none, stop: Stop? = none }
+data LoggedBatch { end: Position, positions: List<Position> }
+
+data Faults {
+  replay_count: Size = 0,
+  reorder_seed: Int? = none,
+  stop: Stop? = none,
+  page_limit: PageLimit? = none,
+}
+
 data Stop { batch: Int, missing: Missing }
 
 // A batch that lacked no records would be whole.
 pub type Missing = Int where it >= 1
+
+// A page has at least one new record if there is one.
+pub type PageLimit = Int where it >= 1
 
 pub fn FakeFeed.new() -> FakeFeed { FakeFeed {} }
 
@@ -38,14 +49,14 @@ pub fn FakeFeed.new() -> FakeFeed { FakeFeed {} }
 pub fn FakeFeed.commit(edit self, time: Moment, changes: [Change]) -> ignorable Int {
   batch = @batches.size + 1
   previous = @head
-  var records = List<Record>()
+  first = @records.size
   for Change { key, operation, columns } in changes {
     @head += 10
-    records.push(:event(Event { position: @head, batch, key, operation, columns }))
+    @records.push(:event(Event { position: @head, batch, key, operation, columns }))
   }
 
   @head += 10
-  records.push(:commit(Commit {
+  @records.push(:commit(Commit {
     position: @head,
     batch,
     previous,
@@ -53,7 +64,8 @@ pub fn FakeFeed.commit(edit self, time: Moment, changes: [Change]) -> ignorable 
     time,
   }))
 
-  @batches.push(LoggedBatch { end: @head, records })
+  positions = @records[first..].map(record => record.position())
+  @batches.push(LoggedBatch { end: @head, positions })
   batch
 }
 
@@ -61,6 +73,7 @@ pub fn FakeFeed.commit(edit self, time: Moment, changes: [Change]) -> ignorable 
 pub fn FakeFeed.replay(edit self, count: Size) { @faults.replay_count = count }
 
 // Shuffles the records of each batch, including its commit. A seed always gives the same order.
+// A reader that's partway through a batch gets the rest of it in the order that it began with.
 pub fn FakeFeed.reorder(edit self, seed: Int) { @faults.reorder_seed = seed }
 
 // Makes the feed end in the middle of this batch, without its last `missing` records.
@@ -70,49 +83,86 @@ pub fn FakeFeed.stop_in(edit self, batch: Int, missing: Missing = 1) {
   @faults.stop = Stop { batch, missing }
 }
 
+// Makes each read send at most `limit` new records. Any that are replayed come on top.
+pub fn FakeFeed.limit_pages(edit self, limit: PageLimit) { @faults.page_limit = limit }
+
 pub fn FakeFeed.heal(edit self) { @faults = Faults {} }
 
 pub FakeFeed is Feed {
-  // A page has just one new batch, so that a loader has to keep reading.
+  // A page has records of just one new batch, so that a loader has to keep reading.
   fn read(self, _host: Host, from: Bookmark) -> Feed.read {
     if sim.should_fail("the feed is unavailable") { return :unavailable }
 
-    after = from.after
-    next = @batches.partition_point(batch => batch.end <= after)
-    fresh = @delivered(next).filter(record => record.position() > after)
-    :page(Page { records: @repeats(next, after) + fresh, head: @head })
+    index = @batches.partition_point(batch => batch.end <= from.after)
+    place = @place_in(index, from.cursor)
+    due = @delivered(index, place.seed).filter(position => position > from.after)
+    had = due.first_items(place.sent)
+    fresh = due[had.size..].first_items(@faults.page_limit else due.size)
+
+    sent = place.sent + fresh.size
+    is_inside = sent > 0 and (sent < due.size or @is_cut_off(index))
+    :page(Page {
+      records: (@repeats(index, from.after, had) + fresh).map(position => @record_at(position)),
+      head: @head,
+      next: if is_inside { Place { ..place, sent }.cursor() } else { none },
+    })
   }
 }
 
-// The records that a replay sends again, which reach back from the batch at this index.
-fn FakeFeed.repeats(self, next: Size, after: Position) -> List<Record> {
-  var latest_first = List<Record>()
+// How many records a reader has had of the batch at this index. The seed is the one that the reader
+// began with, since a count says nothing about another order.
+data Place { index: Size, sent: Size, seed: Int? }
+
+fn Place.cursor(self) -> Cursor {
+  if @seed is some(seed) { "{@index} {@sent} {seed}" } else { "{@index} {@sent}" }
+}
+
+// Where the cursor is in the batch at this index, or the batch's start if it isn't in that one.
+fn FakeFeed.place_in(self, index: Size, cursor: Cursor?) -> Place {
+  numbers = (cursor else "").split(' ').filter_map(word => word.to_int())
+  if numbers.first() == index and numbers.get(1) is some(sent) {
+    Place { index, sent, seed: numbers.get(2) }
+  } else {
+    Place { index, sent: 0, seed: @faults.reorder_seed }
+  }
+}
+
+// The positions that a replay sends again. They reach back from those that the reader has had of
+// the batch at this index.
+fn FakeFeed.repeats(self, next: Size, after: Position, had: [Position]) -> List<Position> {
+  var latest_first = had.last_items(@faults.replay_count).reversed()
   for index in reverse 0..=next {
-    for record in @delivered(index).reversed() {
+    for position in @delivered(index, @faults.reorder_seed).reversed() {
       if latest_first.size == @faults.replay_count { return latest_first.reversed() }
-      if record.position() <= after { latest_first.push(record) }
+      if position <= after { latest_first.push(position) }
     }
   }
 
   latest_first.reversed()
 }
 
-// What a reader can get of the batch at this index, in the order that it arrives.
-fn FakeFeed.delivered(self, index: Size) -> List<Record> {
+// The positions that a reader can get of the batch at this index, in the order that they arrive.
+fn FakeFeed.delivered(self, index: Size, reorder_seed: Int?) -> List<Position> {
   batch = @batches.get(index) else return []
-  var records = copy batch.records
-  if @faults.reorder_seed is some(seed) {
+  var positions = copy batch.positions
+  if reorder_seed is some(seed) {
     var rng = random.stream(seed, index)
-    rng.shuffle(edit records)
+    rng.shuffle(edit positions)
   }
 
   if @faults.stop is some(stop) {
     id = index + 1
     if id > stop.batch { return [] }
-    if id == stop.batch { records.truncate(max(records.size - stop.missing, 0)) }
+    if id == stop.batch { positions.truncate(max(positions.size - stop.missing, 0)) }
   }
 
-  records
+  positions
 }
+
+fn FakeFeed.is_cut_off(self, index: Size) -> Bool {
+  @faults.stop is some(stop) and index + 1 >= stop.batch
+}
+
+fn FakeFeed.record_at(self, position: Position) -> Record { @records[position / 10 - 1] }
 
 with Feed = replaceable(FakeFeed())

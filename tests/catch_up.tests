@@ -107,24 +107,44 @@ test "a refused batch stops the loading, and keeps the batches before it" {
 
 test "a history whose position is inside a batch is refused, and doesn't stall for good" {
   commit_two_batches()
+  if each(true, false) { Feed.limit_pages(1) }
   position = each(35, 40, 45, 50, 59)
   var loader = Loader.resume(History.restore(position, []))
   expect catch_up(edit loader) fails :gap(applied: position, previous: 30)
 }
 
-test "a batch that doesn't fit in one read is loaded" {
+fn commit_ten_inserts() -> ignorable Int {
   Feed.commit(day(1), List.filled_by(10, number => insert("customer {number}", [])))
-  var loader = Loader()
-  progress = loader.catch_up(from => {
-    :page(page) = Feed.read("log.example.com", from) else panic("the fake always answers")
-    sent = from.cursor?.to_int() else 0
-    :page(Page {
-      records: page.records[sent..].first_items(5),
-      head: page.head,
-      next: "{sent + 5}",
-    })
-  })
+}
 
-  expect progress == :caught_up and loader.position() == 110
+test "a batch that doesn't fit in one read is loaded" (seed: Int) {
+  commit_ten_inserts()
+  Feed.limit_pages(5)
+  var loader = Loader()
+  expect catch_up(edit loader) == :caught_up and loader.position() == 110
   expect loader.history.changed_after(0).count(row => row.end is :open) == 10
+  expect Feed.read.calls.size == 3
+
+  Feed.limit_pages(1)
+  Feed.reorder(seed)
+  Feed.replay(3)
+  var other = Loader()
+  expect catch_up(edit other) == :caught_up and other.history == loader.history
+}
+
+test "a long batch that's cut off isn't saved, and is finished later or after a restart" {
+  Feed.commit(day(1), [insert("ann", [("city", "Oslo")])])
+  long = commit_ten_inserts()
+  Feed.limit_pages(3)
+  Feed.stop_in(long)
+  var loader = Loader()
+  expect catch_up(edit loader) == :stalled and loader.position() == 20
+  rows = loader.history.changed_after(0)
+  expect rows.map(row => row.key) == ["ann"]
+
+  Feed.heal()
+  Feed.limit_pages(3)
+  if each(true, false) { loader = Loader.resume(History.restore(20, rows)) }
+  expect catch_up(edit loader) == :caught_up and loader.position() == 130
+  expect loader.history.changed_after(0).size == 11
 }

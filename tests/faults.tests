@@ -24,6 +24,18 @@ fn positions_read(after: Position) -> List<Int> {
   page.records.map(record => Int(record.position()))
 }
 
+// The positions in each of this many pages, each read from where the one before it ended.
+fn pages_read(after: Position, count: Size) -> List<List<Int>> {
+  var from = Bookmark { after }, pages = List<List<Int>>()
+  for _ in 0..count {
+    :page(page) = Feed.read("log.example.com", from) else panic("the fake always answers")
+    pages.push(page.records.map(record => Int(record.position())))
+    from.cursor = page.next
+  }
+
+  pages
+}
+
 fn catch_up(edit loader: Loader) -> Progress {
   loader.catch_up(from => Feed.read("log.example.com", from))
 }
@@ -88,13 +100,48 @@ test "a stop withholds the end of its batch and all that follows" {
   expect positions_read(30).is_empty()
 }
 
+test "a page limit counts the new records, and replayed ones come on top" {
+  commit_three_batches()
+  Feed.limit_pages(3)
+  expect pages_read(30, 2) == [[40, 50, 60], [70]]
+
+  Feed.limit_pages(1)
+  Feed.replay(2)
+  expect pages_read(30, 4) == [[20, 30, 40], [30, 40, 50], [40, 50, 60], [50, 60, 70]]
+}
+
+test "pages keep a shuffled batch's order, and stay at a stop" (seed: Int) {
+  commit_three_batches()
+  Feed.reorder(seed)
+  order = positions_read(30)
+  Feed.limit_pages(2)
+  Feed.stop_in(batch: 2)
+  expect pages_read(30, 4) == [order[..2].list(), [order[2]], [], []]
+}
+
 test "healing ends every fault" (seed: Int) {
   commit_three_batches()
   Feed.replay(2)
   Feed.reorder(seed)
   Feed.stop_in(batch: 2)
+  Feed.limit_pages(1)
   Feed.heal()
   expect positions_read(30) == [40, 50, 60, 70]
+}
+
+test "a batch is finished in one call, even if the faults change between its reads" (seed: Int) {
+  commit_three_batches()
+  expected = loaded()
+  var loader = Loader(), reads = 0
+  progress = loader.catch_up(from => {
+    reads += 1
+    Feed.heal()
+    Feed.limit_pages(1)
+    if reads % 3 != 0 { Feed.reorder(seed +% reads) }
+    Feed.read("log.example.com", from)
+  })
+
+  expect progress == :caught_up and loader == expected and reads == 9
 }
 
 test "a null reaches the loader as a null" {
@@ -164,6 +211,7 @@ test "reads that are lost or late change nothing in the end" {
   expected = loaded()
   Feed.replay(3)
   Feed.reorder(1)
+  if each(true, false) { Feed.limit_pages(1) }
 
   var loader = Loader()
   simulate(() => {
@@ -176,6 +224,7 @@ test "reads that are lost or late change nothing in the end" {
 test "loaders in several tasks can read one fake at the same time" {
   commit_three_batches()
   expected = loaded()
+  if each(true, false) { Feed.limit_pages(1) }
   simulate(only: [], () => {
     expect tasks.map_index(3, _ => loaded()).all(loader => loader == expected)
   })

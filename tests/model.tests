@@ -17,10 +17,12 @@ data Round {
   is_next_day: Bool,
   replay_count: u8,
   reorder_seed: Int?,
+  page_limit: SmallLimit?,
   missing: Missing?,  // How many records of the log's last batch are withheld.
   then: Sequel,
 }
 
+type SmallLimit = Int where 1 <= it <= 5
 type Sequel = carry_on | save | restart
 
 data ModelRow { key: Text, columns: Columns, from: Moment, to: Moment?, is_deleted: Bool }
@@ -115,6 +117,7 @@ test "the history is that of snapshots of the source, whatever the faults" (roun
     Feed.heal()
     Feed.replay(round.replay_count)
     if round.reorder_seed is some(seed) { Feed.reorder(seed) }
+    if round.page_limit is some(limit) { Feed.limit_pages(limit) }
     if round.missing is some(missing) and not round.batches.is_empty() {
       Feed.stop_in(whole_batches, missing)
       whole_batches -= 1
