@@ -148,3 +148,9 @@ test "a long batch that's cut off isn't saved, and is finished later or after a 
   expect catch_up(edit loader) == :caught_up and loader.position() == 130
   expect loader.history.changed_after(0).size == 11
 }
+
+test "a log that's behind the table isn't caught up with" {
+  Feed.commit(day(1), [insert("ann", [("city", "Oslo")])])
+  var loader = Loader.resume(History.restore(500, []))
+  expect Feed.head == 20 and catch_up(edit loader) != :caught_up
+}
