@@ -98,6 +98,13 @@ pub fn catch_up_with_any_feed(edit loader: Loader, host: Host) -> Progress {
       and (result is :caught_up) == (loader.position() >= first.head)
   }
 
+  // A table is never said to be caught up with a log that hasn't got as far as the table had.
+  claim if succeeds and result is :caught_up {
+    Feed.read.calls.first()?.result is some(answer)
+      and page_in(answer) is some(first)
+      and first.head >= old loader.position()
+  }
+
   claim if succeeds and result is :stalled {
     last Feed.read(_, from) returned _ and from.after == loader.position()
   }
