@@ -3,7 +3,6 @@
 ## Open questions
 The spec leaves these open. Each says what the package does today.
 - **Has a read got further if its cursor moved, but its page has nothing but repeats?** It's taken not to have, since a call that followed such pages might never end. The same loader goes on from that page at its next call. A job that restarts after each stall would stop there each time, so README.md asks a provider for at least one new record in a page.
-- **Is a feed whose latest commit is behind the history an error?** It counts as caught up, as suits a lagging replica. So a log that was reset, or the wrong host's, looks the same until it passes the saved position. The alternative is a third answer from `catch_up`.
 
 ## Rules that must always hold
 1. No event is applied twice. One at or below the last applied position is skipped, so replaying any prefix of the feed changes nothing.
@@ -15,6 +14,7 @@ The spec leaves these open. Each says what the package does today.
 7. A sound batch is never refused, however its records are repeated or reordered.
 8. A loader never goes on waiting for a batch that it has been sent in full.
 9. Where the pages end never changes the history that a feed gives. One call of `catch_up` loads a sound batch of any size, says `:stalled` only after a read that got no further, and always ends.
+10. `:caught_up` is never the answer for a log that's behind the table. If the first page's head is below the position, the answer is `:behind`, and nothing is taken in.
 
 ## Other rules
 - Each batch has a commit record, which gives its number of events, its time and the position of the commit before it. That's how a reader knows that the batch is whole.

@@ -12,8 +12,10 @@ import acme/versions/feed { Feed, Position }
 // them. For a new table, pass 0 and no rows.
 fn refresh(saved_position: Position, saved_rows: [Version]) -> (List<Version>, Position) {
   var loader = Loader.resume(History.restore(saved_position, saved_rows))
-  if loader.catch_up(from => Feed.read("log.example.com", from)) is :stalled {
-    Log.line("the feed stopped early, so the rest waits for the next run")
+  match loader.catch_up(from => Feed.read("log.example.com", from)) {
+    :caught_up => {}
+    :stalled => Log.line("the feed stopped early, so the rest waits for the next run")
+    :behind => Log.line("the log is behind the table: it lags, was reset, or is the wrong one")
   }
 
   (loader.history.changed_after(saved_position), loader.position())
@@ -44,9 +46,11 @@ A batch is refused with a `Problem` if its records contradict each other, if it 
 
 A record that the feed has lost for good looks like one that's late, until a later batch arrives. If none does, `catch_up` says `:stalled` every time, so raise an alarm if that goes on at one position.
 
+If the first page's `head` is below the loader's position, `catch_up` says `:behind` and takes nothing in. A lagging replica looks like that for a while, and so does a log that was reset or is the wrong host's, so raise an alarm if it goes on. A wrong log that has already reached or passed the position isn't noticed this way.
+
 ## Writing a provider
 You provide the `Feed` port, whose one operation, `read(host, from)`, dials your log's host and returns a `Page` within 30 seconds. [demo/main.stet](demo/main.stet) is a whole program with a provider, which `stet build demo/main.stet` builds. A provider has to do these things:
-- **Begin at `from.cursor`.** If there's none, or you can't use it any more, begin with the batch that follows the commit at `from.after`.
+- **Begin at `from.cursor`.** If there's none, or you can't use it because it has expired or is from another log, begin with the batch that follows the commit at `from.after`.
 - **Say where the page ended, in `next`.** The page may end anywhere, and the next read gets `next` back as its cursor. It's any text that lets you go on without leaving a record out, such as an offset or your log's page token. The last record's position won't do if records can be out of order. An empty page gives back the cursor that it got, and a page that ends between batches needs none.
 - **Send at least one new record, if there is one.** Repeats may come on top. A page that only has what this call has already read makes `catch_up` say `:stalled`.
 - **Give the position of the log's latest commit as `head`,** however early the page ends.
@@ -90,7 +94,8 @@ These hold for any records, rows and answers from the feed, whenever the call re
 
 **Catching up,** as `loader.catch_up(from => Feed.read(host, from))`, whatever the reads answer
 - The position never goes back and the past is kept, even if the call fails.
-- It says `:caught_up` just when the position has reached the `head` of the first page. It says `:stalled` only if its last read completed no batch, and had no record at a new position up to that head. Either way, it has taken in every record that it read, and no others.
+- It says `:behind` just when the `head` of the first page is below the position, and then the loader is as it was.
+- Otherwise it says `:caught_up` just when the position has reached that head. It says `:stalled` only if its last read completed no batch, and had no record at a new position up to that head. Either way, it has taken in every record that it read, and no others.
 - Each read is given the last applied position, and each after a call's first is given the cursor of the page before. After a refusal, the next read is given none.
 - It stops reading in the end, even if the log keeps growing or a batch never ends, so long as each read returns.
 - It fails only if a read gave no page or a record was refused.

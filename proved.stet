@@ -95,7 +95,8 @@ pub fn catch_up_with_any_feed(edit loader: Loader, host: Host) -> Progress {
   claim if succeeds {
     Feed.read.calls.first()?.result is some(answer)
       and page_in(answer) is some(first)
-      and (result is :caught_up) == (loader.position() >= first.head)
+      and (result is :behind) == (first.head < old loader.position())
+      and (result is :stalled) == (loader.position() < first.head)
   }
 
   // A table is never said to be caught up with a log that hasn't got as far as the table had.

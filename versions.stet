@@ -36,6 +36,7 @@ pub type Outcome =
 pub type Progress =
   | caught_up
   | stalled  // The log has more, but a read got no further. Try again later.
+  | behind   // The log's head is below the history. It lags, has been reset, or is the wrong one.
 
 // A read of the feed gave no page. It's safe to try again.
 pub type ReadError = unavailable | timed_out | canceled | malformed
@@ -174,7 +175,7 @@ pub fn Loader.catch_up(edit self, read_from: fn(Bookmark) -> Feed.read) -> Progr
     any Loader.read_page returned page { page.records.has(record) }
   }
 
-  claim if succeeds {
+  claim if succeeds and result is not :behind {
     every Loader.read_page returned page {
       every record in page.records { @has_seen(record) }
     }
@@ -182,7 +183,16 @@ pub fn Loader.catch_up(edit self, read_from: fn(Bookmark) -> Feed.read) -> Progr
 
   claim if succeeds {
     Loader.read_page.calls.first()?.result is some(first)
-      and (result is :caught_up) == (@position() >= first.head)
+      and (result is :caught_up) == (old @position() <= first.head <= @position())
+  }
+
+  // Whatever the page of a log that's behind holds, it's neither taken in nor refused.
+  claim if Loader.read_page.calls.first()?.result is some(first) {
+    if first.head < old @position() {
+      succeeds and result is :behind and identical(self, old self)
+    } else {
+      fails or result is not :behind
+    }
   }
 
   // Each read goes on from the page before, and a refusal drops the cursor.
@@ -208,6 +218,7 @@ pub fn Loader.catch_up(edit self, read_from: fn(Bookmark) -> Feed.read) -> Progr
 
   var page = @read_page(read_from)
   goal = page.head
+  if goal < @position() { return :behind }
 
   // The positions that this call has read since it last applied a batch. The held records can't
   // show whether a read got further, as the reading may have begun before them. Positions past the

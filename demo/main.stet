@@ -1,4 +1,5 @@
-// Loads a small customer feed, saves the table, restarts, and loads the rest.
+// Loads a small customer feed, saves the table, restarts, loads the rest, and meets a log that's
+// behind.
 
 import net { Host }
 import versions { History, Loader, Version }
@@ -7,8 +8,10 @@ import versions/feed { Bookmark, Columns, Commit, Event, Feed, Operation, Page, 
 // This is the part that a real loader keeps. The caller saves the rows and `loader.position()` in
 // one transaction.
 fn load(edit loader: Loader, saved_position: Position) -> List<Version> {
-  if loader.catch_up(from => Feed.read("log.example.com", from)) is :stalled {
-    Console.print("The feed stopped in the middle of a batch.")
+  match loader.catch_up(from => Feed.read("log.example.com", from)) {
+    :caught_up => {}
+    :stalled => Console.print("The feed stopped in the middle of a batch.")
+    :behind => Console.print("The log is behind the table. Was it reset, or is the host wrong?")
   }
 
   loader.history.changed_after(saved_position)
@@ -26,6 +29,9 @@ fn main() {
   loader = Loader.resume(History.restore(saved_position, saved_rows))
   changed_rows = with Feed = SampleFeed { records: log } { load(edit loader, saved_position) }
   print_rows("Rows to save at position {loader.position()}:", changed_rows)
+
+  Console.print("\nThen the log loses its second batch.")
+  _ = with Feed = SampleFeed { records: log[..3], head: 3 } { load(edit loader, loader.position()) }
 }
 
 fn print_rows(title: Str, rows: [Version]) {
@@ -46,13 +52,19 @@ fn date(time: Moment) -> Text { "{time}"[..10] }
 
 // It sends two records a read, and its cursor is how many it has sent. With no cursor it replays
 // from its beginning, where a real provider would ask the host for the records after `from.after`.
-type SampleFeed { records: List<Record> }
+type SampleFeed { records: List<Record>, head: Position = 9 }
 
 SampleFeed is Feed {
   fn read(self, _host: Host, from: Bookmark) -> Feed.read {
-    sent = from.cursor?.to_int() else 0
+    // A cursor from before the log was reset may be past its end.
+    sent = if from.cursor?.to_int() is some(count) and 0 <= count <= @records.size {
+      count
+    } else {
+      0
+    }
+
     records = @records[sent..].first_items(2)
-    :page(Page { records, head: 9, next: "{sent + records.size}" })
+    :page(Page { records, head: @head, next: "{sent + records.size}" })
   }
 }
 

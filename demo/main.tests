@@ -16,5 +16,8 @@ test "the demo saves each change once" {
       ann  city=Lima tier=gold    2027-01-05 onward
       bo   city=Kyiv tier=basic   2027-01-01 to 2027-01-05, deleted
 
+    Then the log loses its second batch.
+    The log is behind the table. Was it reset, or is the host wrong?
+
     """
 }

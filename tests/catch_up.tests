@@ -1,6 +1,6 @@
 import versions { History, Loader, Progress, ReadError }
-import versions/feed { Bookmark, Feed, Page, delete, insert, update }
-import ../samples { city, day }
+import versions/feed { Bookmark, Feed, Page, Record, delete, insert, update }
+import ../samples { city, commit, day, event }
 
 with feed
 
@@ -45,11 +45,12 @@ test "a page with nothing new isn't taken for the end of the log" {
   expect catch_up(edit loader) == :stalled
 }
 
-test "a replica that lags behind the history has nothing to add" {
+test "a replica that lags is behind, until it reaches the history" {
   commit_two_batches()
   var loader = Loader()
   expect catch_up(edit loader) == :caught_up
   Feed.read.answer_next(:page(Page { records: [], head: 30 }))
+  expect catch_up(edit loader) == :behind and loader.position() == 60
   expect catch_up(edit loader) == :caught_up and loader.position() == 60
 }
 
@@ -152,5 +153,22 @@ test "a long batch that's cut off isn't saved, and is finished later or after a 
 test "a log that's behind the table isn't caught up with" {
   Feed.commit(day(1), [insert("ann", [("city", "Oslo")])])
   var loader = Loader.resume(History.restore(500, []))
-  expect Feed.head == 20 and catch_up(edit loader) != :caught_up
+  expect Feed.head == 20 and catch_up(edit loader) == :behind
+}
+
+test "nothing is taken in from a log that's behind" {
+  before = Loader.resume(History.restore(500, []))
+  records: List<Record> = [
+    :event(event(510, "ann", each(:insert, :update))),  // The update would be refused.
+    :commit(commit(500, 520, event_count: 1, day_number: 1)),
+  ]
+
+  var loader = copy before
+  page = Page { records, head: each(0, 20, 499), next: "2" }
+  expect loader.catch_up(_ => :page(page)) == :behind and loader == before
+}
+
+test "a head that equals the position is caught up with" {
+  var loader = Loader.resume(History.restore(500, []))
+  expect loader.catch_up(_ => :page(Page { records: [], head: 500 })) == :caught_up
 }
