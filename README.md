@@ -35,14 +35,16 @@ If `catch_up` fails, this example saves nothing, and the next run reads it all a
 | `history.changed_after(position)` | Lists the versions that were opened or closed since then. With 0, it's the whole table. |
 | `History.restore(position, rows)` | Rebuilds a history. Each key's latest row is enough, even if that one is deleted. |
 
-A `Version` has a `key`, its `columns`, a `start` and an `end`, which is `:open`, `:replaced(stamp)` or `:deleted(stamp)`. A start or a stamp is a commit's position and time. The history is kept in memory. It knows only the rows that it was restored from and those loaded since, so if you left older ones out, `as_of` gives none for their time and `changed_after(0)` lacks them.
+A `Version` has a `key`, its `columns`, a `start` and an `end`, which is `:open`, `:replaced(stamp)` or `:deleted(stamp)`. A start or a stamp is a commit's position and time, unless the clock has slipped (see below). The history is kept in memory. It knows only the rows that it was restored from and those loaded since, so if you left older ones out, `as_of` gives none for their time and `changed_after(0)` lacks them.
 
 ## The feed
 - An `Event` has a log position, a batch id, a key, an operation and columns, whose values are text or null. An insert has the whole row, and an update has just what changed.
 - Each batch also has a `Commit`, with its time, its number of events and the position of the commit before it. A batch is held back until its commit and all of its events have arrived.
 - Batches come in log order. Records may be repeated, or reordered within their batch.
 
-A batch is refused with a `Problem` if its records contradict each other, if it doesn't follow the last one, if another begins before it's whole, if it updates a key that doesn't exist, or if it's dated before the last change to a key that it changes. Earlier batches stay applied. To try again, read from `loader.position()`.
+A batch is refused with a `Problem` if its records contradict each other, if it doesn't follow the last one, if another begins before it's whole, if it updates a key that doesn't exist, or if it's dated more than 300 seconds before the last change to a key that it changes. Earlier batches stay applied. To try again, read from `loader.position()`.
+
+The log's clock may slip back a little. If a batch is dated before a key's last change by 300 seconds or less, that key's change takes the time of its last change, and the batch's other keys take the commit's time. A date far in the future is accepted, and then all loading stops at the next change to one of its keys, until the saved rows are corrected.
 
 A record that the feed has lost for good looks like one that's late, until a later batch arrives. If none does, `catch_up` says `:stalled` every time, so raise an alarm if that goes on at one position.
 
@@ -88,9 +90,10 @@ These hold for any records, rows and answers from the feed, whenever the call re
 - A key has at most one open version, and no two of its versions are valid at the same time. That holds for a restored history too.
 - A batch gives a key at most one new version. The key's row is then what applying that batch's events in log order gives, column by column. If that's the row that it had, its versions are untouched.
 - The history changes only by a whole batch of records that were received. It has as many events as its commit says, all with the commit's batch id and within its positions, and follows the last one applied. A refusal leaves the history as it was, and nothing held.
-- A whole batch is applied if it's sound, and never otherwise. It's sound if it follows the last one, updates no missing key, and isn't dated before the last change to a key that it changes. Its records may come in any order, repeated, and among old ones, as long as no other new record comes among them.
+- A whole batch is applied if it's sound, and never otherwise. It's sound if it follows the last one, updates no missing key, and isn't dated more than 300 seconds before the last change to a key that it changes. Its records may come in any order, repeated, and among old ones, as long as no other new record comes among them.
 - A loader never goes on waiting for a batch that it has been sent in full. Sound or not, and whatever else is sent, it gets past that batch or refuses a record.
 - A closed version never changes, and an open one is only closed, at its batch's commit.
+- A change takes its commit's position, and the later of the commit's time and that of the key's last change. It's never dated more than 300 seconds after its commit.
 
 **Catching up,** as `loader.catch_up(from => Feed.read(host, from))`, whatever the reads answer
 - The position never goes back and the past is kept, even if the call fails.
@@ -112,7 +115,7 @@ The proofs stop at the package's edge. They don't cover your provider, whether a
 - That each key's latest row is enough to restore from and go on loading.
 - Which `Problem`, `ReadError` or `RestoreError` a refusal gives, and its message.
 - That where the pages end doesn't change the history, and that a later call goes on from the last page's cursor.
-- The fake feed, and that `catch_up` gets all the way through a feed with its faults. A loader that faces replays, reordering, short pages, stops and restarts is compared with a model that takes snapshots of the source table.
+- The fake feed, and that `catch_up` gets all the way through a feed with its faults. A loader that faces replays, reordering, short pages, a slipping clock, stops and restarts is compared with a model that takes snapshots of the source table.
 - Speed. A script loads a million events, in one batch and in many, in a few seconds each.
 
 That a record's position is above 0, and a commit's is above its `previous`, is checked at run time when the record is built.

@@ -203,14 +203,15 @@ internal spec fn History.suits(self, batch: Batch) -> Bool {
   @position == batch.commit.previous and every key: Text { @suits_key(batch, key) }
 }
 
-// No event updates a missing row. If the row changes, the batch isn't dated before its last change.
+// No event updates a missing row. If the row changes, the batch isn't dated more than 300 seconds
+// before its last change.
 spec fn History.suits_key(self, batch: Batch, key: Text) -> Bool {
   row = open_row(@versions(key))
   events = events_of(batch, key)
   not updates_missing_row(row is not none, events)
     and (is_net_row(row, events, row) or every version in @versions(key) {
-      version.start.time <= batch.commit.time
-        and (version.closed() is not some(end) or end.time <= batch.commit.time)
+      version.start.time - batch.commit.time <= 300s
+        and (version.closed() is not some(end) or end.time - batch.commit.time <= 300s)
     })
 }
 

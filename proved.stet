@@ -160,6 +160,24 @@ pub proof fn only_a_delete_hides_a_key(history: History, key: Text, time: Moment
   }
 }
 
+// However the clock slips, a batch never dates a change before its commit, or more than 300 seconds
+// after it. So slips don't add up, and a date far in the future isn't passed on.
+pub proof fn a_change_is_dated_near_its_commit(
+  before: History,
+  batch: Batch,
+  after: History,
+  key: Text,
+) {
+  require before.suits(batch), after.is_next(before, batch)
+  claim every version in after.versions(key) {
+    (version.start.position <= before.position
+        or 0s <= version.start.time - batch.commit.time <= 300s)
+      and if version.closed() is some(end) and end.position > before.position {
+        0s <= end.time - batch.commit.time <= 300s
+      }
+  }
+}
+
 // No two versions have the same key and start position, so saving one never overwrites another.
 pub proof fn no_row_overwrites_another(history: History, a: Text, i: Size, b: Text, j: Size) {
   require i < history.versions(a).size, j < history.versions(b).size, a != b or i != j

@@ -3,6 +3,9 @@
 import ./feed { Columns, Position }
 import ./version { Stamp, Version }
 
+// How long before a key's last change a commit may be dated, since a server's clock can step back.
+const max_clock_slip = 300s
+
 // The versions are oldest first.
 pub type Timeline { pub readonly versions: List<Version> = [] }
   claim are_in_sequence(@versions)
@@ -60,17 +63,21 @@ pub fn Timeline.is_within(self, position: Position) -> Bool {
   @versions.last() is not some(last) or last.last_change().position <= position
 }
 
-// Whether a change at this stamp would leave the versions in sequence.
-pub fn Timeline.can_change_at(self, stamp: Stamp) -> Bool {
-  @versions.last() is not some(last) or last.last_change().is_before(stamp)
+// Whether this commit comes after the last change, and isn't dated too long before it.
+pub fn Timeline.can_change_at(self, commit: Stamp) -> Bool {
+  last = @versions.last()?.last_change() else return true
+  last.position < commit.position and last.time - commit.time <= max_clock_slip
 }
 
 // Closes the open version, if there is one, and opens one for the new row. No row means a delete.
-pub fn Timeline.change(edit self, key: Str, take row: Columns?, stamp: Stamp) {
-  proved require @can_change_at(stamp)
-  claim is_one_change(old @versions, @versions, key, stamp)
+pub fn Timeline.change(edit self, key: Str, take row: Columns?, commit: Stamp) {
+  proved require @can_change_at(commit)
+  claim is_one_change(old @versions, @versions, key, commit)
   claim identical(open_row(@versions), old row)
 
+  // If the clock has slipped back, the commit's own time would make the versions overlap.
+  last_time = @versions.last()?.last_change().time else commit.time
+  stamp = Stamp { ..commit, time: max(commit.time, last_time) }
   if edit @versions.last() is some(last) and last.end is :open {
     last.end = if row is none { :deleted(stamp) } else { :replaced(stamp) }
   }
@@ -107,9 +114,22 @@ pub spec fn keeps_the_past(before: [Version], after: [Version], position: Positi
   }
 }
 
-// The open version was closed at this stamp, as deleted unless another follows it. The closed ones
-// are as they were, and there's at most one new one, which is open and starts at this stamp.
-pub spec fn is_one_change(before: [Version], after: [Version], key: Str, stamp: Stamp) -> Bool {
+// A change takes its commit's time, unless that's before the key's last change, whose time it then
+// takes.
+spec fn time_of_change(before: [Version], commit_time: Moment) -> Moment {
+  last = before.last() else return commit_time
+  last_time = match last.end {
+    :open => last.start.time
+    :replaced(end) | :deleted(end) => end.time
+  }
+
+  if commit_time < last_time { last_time } else { commit_time }
+}
+
+// The open version was closed by this commit, as deleted unless another follows it. The closed ones
+// are as they were, and there's at most one new one, which is open and starts at the same stamp.
+pub spec fn is_one_change(before: [Version], after: [Version], key: Str, commit: Stamp) -> Bool {
+  stamp = Stamp { position: commit.position, time: time_of_change(before, commit.time) }
   has_new = after.size == before.size + 1
   (after.size == before.size or has_new)
     and (every at, version in before {

@@ -41,10 +41,11 @@ test "a version is valid from its start until just before its end" {
   expect oslo.is_valid_at(day(5) - 1us) and not oslo.is_valid_at(day(5))
 }
 
-test "a key can change at the time of its last change, but not before it" {
+test "a key can change up to 300 seconds before its last change, and no earlier" {
   var timeline = moved_once()
   expect timeline.can_change_at(stamp(30, 5))
-    and not timeline.can_change_at(Stamp { position: 30, time: day(5) - 1us })
+    and timeline.can_change_at(Stamp { position: 30, time: day(5) - 300s })
+    and not timeline.can_change_at(Stamp { position: 30, time: day(5) - 300s - 1us })
 
   timeline.change("ann", none, stamp(30, 7))
   expect timeline.can_change_at(stamp(40, 7)) and not timeline.can_change_at(stamp(40, 6))

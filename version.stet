@@ -2,7 +2,8 @@
 
 import ./feed { Columns, Position }
 
-// The log position and the time of the commit that opened or closed a version.
+// The log position and the time of the commit that opened or closed a version. If that commit was
+// dated before the key's last change, the time is that change's.
 pub data Stamp { position: Position, time: Moment }
 
 internal fn Stamp.is_no_later_than(self, other: Stamp) -> Bool {

@@ -15,6 +15,7 @@ data Edit { key: Key, operation: Operation, cells: List<(Column, Value?)> }
 data Round {
   batches: List<List<Edit>>,
   is_next_day: Bool,
+  slip: Slip,  // How many seconds slow the log's clock is.
   replay_count: u8,
   reorder_seed: Int?,
   page_limit: SmallLimit?,
@@ -22,6 +23,7 @@ data Round {
   then: Sequel,
 }
 
+type Slip = Int where 0 <= it <= 300
 type SmallLimit = Int where 1 <= it <= 5
 type Sequel = carry_on | save | restart
 
@@ -53,19 +55,29 @@ fn Model.edit_source(edit self, edits: [Edit]) -> List<Change> {
   changes
 }
 
+// A change is never dated before one that the key has already had.
+fn Model.date_for(self, key: Str, time: Moment) -> Moment {
+  var latest = time
+  for row in @tables[@tables.size - 1] {
+    if row.key == key { latest = max(latest, row.to else row.from) }
+  }
+
+  latest
+}
+
 // Compares a snapshot of the source with the open rows. It never sees an event.
 fn Model.take_snapshot(edit self, time: Moment) {
   var rows = copy @tables[@tables.size - 1]
   for edit row in rows {
     if row.to is none and @source.get(row.key) != row.columns {
-      row.to = time
+      row.to = @date_for(row.key, time)
       row.is_deleted = not @source.has(row.key)
     }
   }
 
   for key, columns in @source {
     if not rows.any(row => row.key == key and row.to is none) {
-      rows.push(ModelRow { key, columns, from: time, to: none, is_deleted: false })
+      rows.push(ModelRow { key, columns, from: @date_for(key, time), to: none, is_deleted: false })
     }
   }
 
@@ -107,9 +119,10 @@ test "the history is that of snapshots of the source, whatever the faults" (roun
   var ends: List<Int> = [0], today = 0
   for round in rounds {
     if round.is_next_day { today += 1 }
+    now = day(today) - 1s * round.slip
     for edits in round.batches {
-      Feed.commit(day(today), model.edit_source(edits))
-      model.take_snapshot(day(today))
+      Feed.commit(now, model.edit_source(edits))
+      model.take_snapshot(now)
       ends.push(Feed.head)
     }
 
