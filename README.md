@@ -116,6 +116,6 @@ The proofs stop at the package's edge. They don't cover your provider, whether a
 - Which `Problem`, `ReadError` or `RestoreError` a refusal gives, and its message.
 - That where the pages end doesn't change the history, and that a later call goes on from the last page's cursor.
 - The fake feed, and that `catch_up` gets all the way through a feed with its faults. A loader that faces replays, reordering, short pages, a slipping clock, stops and restarts is compared with a model that takes snapshots of the source table.
-- Speed. A script loads a million events, in one batch and in many, in a few seconds each.
+- Speed. A script loads a million events, in one batch, in many, and from pages of one record, in a few seconds each.
 
 That a record's position is above 0, and a commit's is above its `previous`, is checked at run time when the record is built.

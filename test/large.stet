@@ -1,7 +1,7 @@
 // Loads feeds that are large in each way that could make a step quadratic.
 
 import versions { History, Loader }
-import versions/feed { Columns, Commit, Event, Operation }
+import versions/feed { Bookmark, Columns, Commit, Event, Feed, Operation, Page, Record }
 
 data Shape { name: Text, batch_count: Int, batch_size: Size, key_count: Int, version_count: Int }
 data Mismatch { shape: Text }
@@ -52,6 +52,41 @@ fn check(shape: Shape) {
   Console.print("{shape.name}: {Clock.monotonic() - started}")
 }
 
+// A page of a log whose one batch has this many inserts, and arrives backward. The cursor is the
+// position that comes next.
+fn page_of(batch_size: Size, page_size: Size, from: Bookmark) -> Feed.read {
+  head = batch_size + 1
+  first = from.cursor?.to_int() else head
+  records: List<Record> = List.filled_by(min(page_size, first), offset => {
+    position = first - offset
+    if position == head {
+      :commit(Commit {
+        position,
+        batch: 1,
+        previous: 0,
+        event_count: batch_size,
+        time: Moment.epoch(),
+      })
+    } else {
+      :event(Event { position, batch: 1, key: "customer-{position}", operation: :insert })
+    }
+  })
+
+  :page(Page { records, head, next: "{first - records.size}" })
+}
+
+fn check_pages(batch_size: Size, page_size: Size) {
+  started = Clock.monotonic()
+  name = "one batch in pages of {page_size}"
+  var loader = Loader()
+  progress = loader.catch_up(from => page_of(batch_size, page_size, from))
+  if progress is not :caught_up or loader.history.changed_after(0).size != batch_size {
+    fail Mismatch { shape: name }
+  }
+
+  Console.print("{name}: {Clock.monotonic() - started}")
+}
+
 fn main() {
   n = 1_000_000
   check(Shape {
@@ -85,4 +120,7 @@ fn main() {
     key_count: n / 10,
     version_count: n,
   })
+
+  check_pages(n, page_size: 1)
+  check_pages(n, page_size: 1000)
 }
