@@ -100,7 +100,7 @@ These hold for any records, rows and answers from the feed, whenever the call re
 - It says `:behind` just when the `head` of the first page is below the position, and then the loader is as it was.
 - Otherwise it says `:caught_up` just when the position has reached that head. It says `:stalled` only if its last read completed no batch, and had no record at a new position up to that head. Either way, it has taken in every record that it read, and no others.
 - Each read is given the last applied position, and each after a call's first is given the cursor of the page before. After a refusal, the next read is given none.
-- It stops reading in the end, even if the log keeps growing or a batch never ends, so long as each read returns.
+- It stops reading in the end, even if the log keeps growing or a batch never ends, so long as each read returns. (`stet add` lists that loop as one that may not end, since it doesn't run the proofs.)
 - It fails only if a read gave no page or a record was refused.
 
 **Looking up, saving and restoring**

@@ -122,8 +122,7 @@ pub fn catch_up_with_any_feed(edit loader: Loader, host: Host) -> Progress {
 pub fn a_page_is_read_unaltered(loader: Loader, host: Host) -> Page {
   claim Feed.read.calls.size == 1
   claim last Feed.read(_, from) returned answer
-    and from.after == loader.position()
-    and from == loader.bookmark()
+    and loader.is_at(from)
     and if succeeds { identical(page_in(answer), some(result)) } else { page_in(answer) is none }
 
   loader.read_page(from => Feed.read(host, from))

@@ -279,10 +279,8 @@ fn Loader.receive_all(edit self, take records: List<Record>) fails Problem {
   }
 }
 
-internal fn Loader.bookmark(self) -> Bookmark { Bookmark { after: @position(), cursor: @cursor } }
-
 internal fn Loader.read_page(self, read_from: fn(Bookmark) -> Feed.read) -> Page fails ReadError {
-  match read_from(@bookmark()) {
+  match read_from(Bookmark { after: @position(), cursor: @cursor }) {
     // Part of a page is safe to use, and may be all that a slow feed ever delivers.
     :page(page) | :cut_short(:page(page)) => page
     :unavailable => fail :unavailable
@@ -300,6 +298,10 @@ pub spec fn Loader.has_seen(self, record: Record) -> Bool {
 // Whether the position has been applied, or a record at it is being held.
 spec fn Loader.has_record_at(self, position: Position) -> Bool {
   position <= @position() or @pending.events.has(position) or @pending.commit?.position == position
+}
+
+internal spec fn Loader.is_at(self, bookmark: Bookmark) -> Bool {
+  bookmark.after == @position() and bookmark.cursor == @cursor
 }
 
 internal spec fn Loader.holds_nothing(self) -> Bool { @pending.is_empty() and @cursor is none }
