@@ -1,20 +1,20 @@
 # Notes
 
 ## Open questions
-The spec leaves these open. Each says what the package does today.
-- **Has a read got further if its cursor moved, but its page has nothing but repeats?** It's taken not to have, since a call that followed such pages might never end. The same loader goes on from that page at its next call. A job that restarts after each stall would stop there each time, so README.md asks a provider for at least one new record in a page.
+There are none.
 
 ## Rules that must always hold
 1. No event is applied twice. One at or below the last applied position is skipped, so replaying any prefix of the feed changes nothing.
 2. A key has at most one open version, and its versions never overlap in time, whatever the log's clock does. A replaced version ends just where the next starts.
-3. A batch gives a key at most one new version, which equals applying that batch's changes in log order. An insert and then a delete leave nothing.
+3. A batch gives a key at most one new version, which equals applying that batch's changes in log order, less any ignored columns. An insert and then a delete leave nothing.
 4. A batch is applied whole or not at all, and none is passed over. The position to save is the last applied commit, so half a batch is never saved.
-5. The past isn't rewritten. A closed version never changes, and an open one can only be closed.
-6. A restart loses nothing and adds nothing. The rows to save are the versions that changed, each once, and restoring them gives the same history back.
+5. A closed version never changes. An open one is only closed, or has its overwritten columns changed.
+6. A restart loses nothing and adds nothing. The rows to save are the versions that changed, each once, and restoring them gives the same history back. Under one policy, saving them and restarting, at any points and with any replays, leaves the same table as one unbroken run. No overwrite is lost or undone.
 7. A sound batch is never refused, however its records are repeated or reordered.
 8. A loader never goes on waiting for a batch that it has been sent in full.
 9. Where the pages end never changes the history that a feed gives. One call of `catch_up` loads a sound batch of any size, says `:stalled` only after a read that got no further, and always ends.
 10. `:caught_up` is never the answer for a log that's behind the table. If the first page's head is below the position, the answer is `:behind`, and nothing is taken in.
+11. Under one policy, overwritten and ignored columns never open or close a version. A key's starts, ends and versioned values are just those that the same feed gives with those columns taken out.
 
 ## Other rules
 - Each batch has a commit record, which gives its number of events, its time and the position of the commit before it. That's how a reader knows that the batch is whole.
@@ -22,6 +22,11 @@ The spec leaves these open. Each says what the package does today.
 - No batch is abandoned. If the log keeps the events of one whose commit never comes, and goes on, every reading is refused with `unfinished_batch`.
 - A delete closes the key's open version and marks it as deleted. There's no tombstone row, so a deleted key has no open version.
 - An insert of a key that exists replaces the whole row, and a delete of one that doesn't does nothing. An update of a key that doesn't exist is refused.
+- A key's net row is compared with its open version. If the key appears or disappears, or a versioned column differs, versions open and close, and the closed one keeps the values that it had before the batch. Otherwise, if an overwritten column differs, the open version's overwritten columns become the net row's, which may add or remove some. Otherwise the key is untouched.
+- A version records the position of the commit that last overwrote it, and keeps that when it's closed. A new version has none.
+- An event with only ignored columns still counts toward its batch, and is still refused if it updates a key that doesn't exist.
+- A loader may be resumed with another policy, which rewrites no row and makes no version by itself. A stored column that's now ignored stays in its version, even through an overwrite, and is left out of the next.
+- An overwrite has no time. It's never refused for its batch's date, and isn't a change to its key for the next two rules.
 - A change to a key takes its commit's time. If that's before the key's last change by 300 seconds or less, it takes the time of that last change, whether it closes, opens or deletes. Its position is still the commit's.
 - A batch that's dated more than 300 seconds before the last change to any key that it changes is refused whole, with `time_went_back`. A date far in the future is accepted, and then loading stops at the next change to one of its keys.
 - A version is valid from its start until just before its end.
@@ -31,9 +36,10 @@ The spec leaves these open. Each says what the package does today.
 - A record at or below the last applied position is skipped without a look at what it holds.
 - A commit that doesn't follow the last applied one is refused as a `gap` when it arrives, even if its batch isn't whole. So is the commit of a batch that the saved position falls inside.
 - After a refusal, the records that were being held are dropped with the cursor, so their batch has to be read again.
-- A read gets further if it completes a batch, or has a record at a position that this call hasn't read since it last applied one. Records past the first page's head don't count, and nor does a cursor that moves, since either could go on forever.
+- A read gets further if it completes a batch, or has a record at a position that this call hasn't read since it last applied one. Records past the first page's head don't count, and nor does a cursor that moves, since either could go on forever. So a page of nothing but repeats gives `:stalled`, and the same loader goes on from that page at its next call.
 - A read has 30 seconds. Part of a page that arrives as they run out is still used.
 - `History.restore` refuses rows that overlap, rows that are newer than the saved position or start at position 0, and a row that says it was replaced, unless the key's next row starts at that very commit and time.
+- It refuses a row whose last overwrite is above the saved position with `ahead_of_position`, and one whose last overwrite isn't strictly after its start and before any end with `broken_sequence`.
 - No row is at position 0. To seed a table, stamp a snapshot's rows with the commit that it was taken at, or feed them in as a first batch.
 - A history doesn't know that it was restored from only some rows. If a key's oldest rows, or some that came after a delete, were left out, `as_of` gives none for their time.
 - The fake sends the rest of a batch in the order that its reader began with, even after `reorder` or `heal`.
