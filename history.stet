@@ -20,7 +20,8 @@ pub type History {
 
 // Why a key's saved rows can't be restored.
 pub type RestoreError =
-  // They overlap, or one says that it was replaced and its replacement is missing.
+  // They overlap, or one says that it was replaced and its replacement is missing, or that it was
+  // overwritten when it wasn't open.
   | broken_sequence(key: Text)
   // One is newer than the saved position, so its events would be applied twice.
   | ahead_of_position(key: Text)
@@ -30,7 +31,8 @@ pub type RestoreError =
 pub RestoreError is Shown {
   fn text(self) -> Text {
     match self {
-      :broken_sequence(key) => "the saved versions of {key} overlap, or one is missing"
+      :broken_sequence(key) =>
+        "the saved versions of {key} overlap, or one is missing or has a misplaced overwrite"
       :ahead_of_position(key) => "a saved version of {key} is newer than the saved position"
       :starts_at_zero(key) => "a saved version of {key} starts at position 0, where no commit is"
     }
@@ -106,9 +108,9 @@ pub fn History.as_of(self, key: Str, time: Moment) -> read Version? {
   if latest.is_valid_at(time) { latest } else { none }
 }
 
-// The versions that were opened or closed after this position, which are the rows that a table
-// saved at that position needs. Each key's are oldest first. It looks at every key, so call it once
-// for each save, and not for each record.
+// The versions that were opened, overwritten or closed after this position, which are the rows that
+// a table saved at that position needs. Each key's are oldest first. It looks at every key, so call
+// it once for each save, and not for each record.
 pub fn History.changed_after(self, position: Position) -> List<Version> {
   claim every key: Text {
     identical(rows_of(result, key), @changed_versions(key, position))

@@ -1,5 +1,6 @@
 import ./batch { PartialBatch }
 import ./samples { city, commit, day, event, stamp }
+import ./version { End }
 
 // Applies the events as one batch, whose commit is at the next multiple of 10.
 fn History.commit(edit self, day_number: Int, events: [Event]) {
@@ -180,9 +181,39 @@ test "a row at position 0 is refused, since the whole table would leave it out" 
   expect History.restore(1, [first]).changed_after(0) == [first]
 }
 
+fn overwritten_at(position: Position) -> Version {
+  Version { key: "ann", columns: city("Oslo"), start: stamp(20, 1), last_overwrite: position }
+}
+
+test "a restored row is one to save since any position before its last overwrite" {
+  row = overwritten_at(60)
+  history = History.restore(60, [row])
+  expect history.changed_after(each(0, 20, 40, 59)) == [row]
+  expect history.changed_after(60).is_empty()
+}
+
+test "a row that was overwritten after the saved position is refused" {
+  expect History.restore(each(40, 59), [overwritten_at(60)]) fails :ahead_of_position("ann")
+}
+
+test "a row's last overwrite has to be strictly after its start" {
+  expect History.restore(100, [overwritten_at(each(0, 19, 20))]) fails :broken_sequence("ann")
+  expect History.restore(100, [overwritten_at(21)]).versions("ann") == [overwritten_at(21)]
+}
+
+test "a row's last overwrite has to be strictly before its end" {
+  end: End = each(:deleted(stamp(90, 2)), :replaced(stamp(90, 2)))
+  next = Version { key: "ann", columns: city("Rome"), start: stamp(90, 2) }
+  late = Version { ..overwritten_at(each(90, 91, 101)), end }
+  expect History.restore(100, [late, next]) fails :broken_sequence("ann")
+
+  in_time = Version { ..overwritten_at(89), end }
+  expect History.restore(100, [in_time, next]).changed_after(89) == [in_time, next]
+}
+
 test "a refusal to restore names the key" {
   expect "{RestoreError.broken_sequence("ann")}"
-    == "the saved versions of ann overlap, or one is missing"
+    == "the saved versions of ann overlap, or one is missing or has a misplaced overwrite"
   expect "{RestoreError.ahead_of_position("ann")}"
     == "a saved version of ann is newer than the saved position"
   expect "{RestoreError.starts_at_zero("ann")}"

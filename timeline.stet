@@ -34,7 +34,7 @@ pub fn Timeline.restore(take saved: List<Version>) -> Timeline? {
   }
 
   for at, version in versions {
-    if version.closed() is some(end) and not version.start.is_before(end) { return none }
+    if not version.is_in_order() { return none }
     if at > 0 and not (try versions[at - 1].closed()).is_no_later_than(version.start) {
       return none
     }
@@ -51,22 +51,22 @@ pub fn Timeline.current(self) -> read Version? {
   if last.end is :open { last } else { none }
 }
 
-// The versions that were opened or closed after this position.
+// The versions that were opened, overwritten or closed after this position.
 pub fn Timeline.changed_after(self, position: Position) -> [Version] {
   claim identical(result, @versions.filter(version => version.has_changed_after(position)))
 
-  @versions[@versions.partition_point(version => version.last_change().position <= position)..]
+  @versions[@versions.partition_point(version => version.last_write() <= position)..]
 }
 
-// Whether no version was opened or closed after this position.
+// Whether no version was opened, overwritten or closed after this position.
 pub fn Timeline.is_within(self, position: Position) -> Bool {
-  @versions.last() is not some(last) or last.last_change().position <= position
+  @versions.last() is not some(last) or last.last_write() <= position
 }
 
-// Whether this commit comes after the last change, and isn't dated too long before it.
+// Whether this commit comes after the last write, and isn't dated too long before the last change.
 pub fn Timeline.can_change_at(self, commit: Stamp) -> Bool {
-  last = @versions.last()?.last_change() else return true
-  last.position < commit.position and last.time - commit.time <= max_clock_slip
+  last = @versions.last() else return true
+  last.last_write() < commit.position and last.last_change().time - commit.time <= max_clock_slip
 }
 
 // Closes the open version, if there is one, and opens one for the new row. No row means a delete.
@@ -86,10 +86,15 @@ pub fn Timeline.change(edit self, key: Str, take row: Columns?, commit: Stamp) {
 }
 
 // Each version ends at a later commit than it starts at, and has ended by the time that any later
-// one starts. So no two start at the same position.
+// one starts. So no two start at the same position. An overwrite lies between its version's start
+// and end.
 pub spec fn are_in_sequence(versions: [Version]) -> Bool {
   every later, version in versions {
     (version.closed() is not some(own_end) or version.start.is_before(own_end))
+      and (if version.last_overwrite is some(overwrite) {
+        version.start.position < overwrite
+          and (version.closed() is not some(its_end) or overwrite < its_end.position)
+      })
       and every earlier in 0..later {
         versions[earlier].closed() is some(end) and end.is_no_later_than(version.start)
       }

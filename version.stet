@@ -18,8 +18,15 @@ internal fn Stamp.is_before(self, other: Stamp) -> Bool {
 pub type End = open | replaced(Stamp) | deleted(Stamp)
 
 // What a key's row held from the time of its start until just before that of its end. The key and
-// the start's position identify a version, and only its end ever changes.
-pub data Version { key: Text, columns: Columns, start: Stamp, end: End = :open }
+// the start's position identify a version. It can be overwritten while it's open, and never changes
+// once it's closed.
+pub data Version {
+  key: Text,
+  columns: Columns,
+  start: Stamp,
+  end: End = :open,
+  last_overwrite: Position? = none,  // The latest commit that changed its columns in place.
+}
 
 // The commit that closed this version, or none if it's still open.
 pub fn Version.closed(self) -> Stamp? {
@@ -39,12 +46,29 @@ pub fn Version.is_valid_at(self, time: Moment) -> Bool {
   @start.time <= time and (@closed() is not some(end) or time < end.time)
 }
 
-// The latest commit that wrote this version.
+// The commit that closed this version, or else opened it. An overwrite has no time, so it isn't
+// one.
 internal fn Version.last_change(self) -> Stamp { @closed() else @start }
 
-// Whether this version was opened or closed after this position.
+// The position of the latest commit that opened, overwrote or closed this version.
+internal fn Version.last_write(self) -> Position {
+  @closed()?.position else @last_overwrite else @start.position
+}
+
+// Whether its start, any overwrite and any end are at different commits, and in that order.
+internal fn Version.is_in_order(self) -> Bool {
+  (@last_overwrite is not some(overwrite) or @start.position < overwrite)
+    and (@closed() is not some(end)
+      or (@start.is_before(end) and (@last_overwrite is not some(latest) or latest < end.position)))
+}
+
+internal spec fn Version.was_overwritten_after(self, position: Position) -> Bool {
+  @last_overwrite is some(overwrite) and overwrite > position
+}
+
+// Whether this version was opened, overwritten or closed after this position.
 internal spec fn Version.has_changed_after(self, position: Position) -> Bool {
-  @start.position > position or match @end {
+  @start.position > position or @was_overwritten_after(position) or match @end {
     :open => false
     :replaced(end) | :deleted(end) => end.position > position
   }
