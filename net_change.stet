@@ -42,13 +42,16 @@ fn overwrite(edit columns: Columns, changed: Columns) {
 
 // What it means to apply a key's events in order, said one column at a time.
 pub spec fn is_net_row(before: Columns?, events: [Event], after: Columns?) -> Bool {
-  (after is not none) == exists_after(before is not none, events) and every name: Text {
-    cell(after, name) == cell_after(cell(before, name), events, name)
-  }
+  (after is not none) == exists_after(before is not none, events)
+    and every name: Text { cell(after, name) == net_cell(before, events, name) }
+}
+
+pub spec fn net_cell(before: Columns?, events: [Event], name: Text) -> Text?? {
+  cell_after(cell(before, name), events, name)
 }
 
 // A column's value, or none if the row or the column is absent.
-spec fn cell(row: Columns?, name: Text) -> Text?? {
+pub spec fn cell(row: Columns?, name: Text) -> Text?? {
   if row is some(columns) { columns.get(name) } else { none }
 }
 
@@ -60,7 +63,7 @@ spec fn cell_after(before: Text??, events: [Event], name: Text) -> Text?? {
   cell_after(before, events[..events.size - 1], name)
 }
 
-spec fn exists_after(existed: Bool, events: [Event]) -> Bool {
+pub spec fn exists_after(existed: Bool, events: [Event]) -> Bool {
   if events.last() is some(last) { last.operation is not :delete } else { existed }
 }
 

@@ -1,9 +1,20 @@
 // Short ways for tests to write records.
 
 import ./feed { Columns, Commit, Event, Operation, Position }
+import ./policy { Policy }
 import ./version { Stamp }
 
 pub fn city(name: Str) -> Columns { Map.of_pairs([("city", some(Text(name)))]) }
+
+pub fn row(pairs: [(Str, Str?)]) -> Columns {
+  var columns = Columns()
+  for (name, value) in pairs { columns[name] = value }
+  columns
+}
+
+pub const usual_policy = Policy {
+  columns: Map.of_pairs([("email", :overwritten), ("last_login", :ignored)]),
+}
 
 pub fn event(
   position: Position,
