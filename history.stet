@@ -4,9 +4,10 @@ part proofs/history
 
 import ./batch { Batch, records_settle_a_batch }
 import ./feed { Columns, Event, Position, Record }
-import ./net_change { act_alike, equal_events_act_alike, is_net_row, net_row, updates_missing_row }
+import ./net_change { act_alike, equal_events_act_alike, net_row, updates_missing_row }
+import ./policy { Policy, Write }
 import ./problem { Problem }
-import ./timeline { Timeline, is_one_change, keeps_the_past, open_row }
+import ./timeline { Timeline, is_one_change, is_one_overwrite, keeps_the_past, open_row }
 import ./version { Stamp, Version }
 
 pub type History {
@@ -132,68 +133,70 @@ pub fn History.changed_after(self, position: Position) -> List<Version> {
 }
 
 // Applies the batch that follows the last one, either whole or not at all.
-internal fn History.apply(edit self, batch: Batch) fails Problem {
+internal fn History.apply(edit self, batch: Batch, policy: Policy) fails Problem {
   proved require @position == batch.commit.previous
   claim if fails { identical(self, old self) }
-  claim if succeeds { @is_next(old self, batch) }
-  claim succeeds == (old self).suits(batch)
-  claim @continues(old self)
+  claim if succeeds { @is_next(old self, batch, policy) }
+  claim succeeds == (old self).suits(batch, policy)
+  claim @continues(old self, policy)
 
   // Everything that can be refused is worked out before anything is changed.
-  changed = @changed_rows(batch)
+  writes = @planned_writes(batch, policy)
   stamp = batch.stamp()
   @position = batch.commit.position
-  for key, row in changed {
+  for key, write in writes {
     invariant every other: Text {
-      if changed.has(other) and not _rest.has(other) {
-        is_one_change((old self).versions(other), @versions(other), other, stamp)
-          and identical(open_row(@versions(other)), changed[other])
+      if writes.has(other) and not _rest.has(other) {
+        is_written(writes[other], (old self).versions(other), @versions(other), other, stamp)
       } else {
         identical(@timelines.get(other), (old @timelines).get(other))
       }
     }
 
-    @timelines.get_or_insert(key, Timeline()).change(key, row, stamp)
+    match write {
+      :change(row) => @timelines.get_or_insert(key, Timeline()).change(key, row, stamp)
+      :overwrite(row) => @timelines[key].overwrite(row, stamp.position)
+    }
   }
 }
 
-// The new row of each key that the batch leaves different, which is none for a deleted key.
-fn History.changed_rows(self, batch: Batch) -> Map<Text, Columns?> fails Problem {
+// What to write to each key that the batch doesn't leave untouched.
+fn History.planned_writes(self, batch: Batch, policy: Policy) -> Map<Text, Write> fails Problem {
   proved require @position == batch.commit.previous
-  claim succeeds == @suits(batch)
+  claim succeeds == @suits(batch, policy)
   claim if succeeds {
-    every key: Text { @is_planned(batch, result.get(key), key) }
+    every key: Text { @is_planned(batch, policy, result.get(key), key) }
   }
 
   events_by_key = batch.events.group_by(event => event.key)
-  var changed = Map<Text, Columns?>()
+  var writes = Map<Text, Write>()
   for key, events in events_by_key {
     invariant every other: Text {
       if _rest.has(other) {
-        not changed.has(other)
+        not writes.has(other)
       } else {
-        @is_planned(batch, changed.get(other), other)
+        @is_planned(batch, policy, writes.get(other), other)
       }
     }
 
     prove identical(events, events_of(batch, key))
     before = @current(key)?.columns
-    row = net_row(before, events)
-    if row == before {
-      prove @is_planned(batch, none, key)
+    write = policy.write_for(before, net_row(before, events)) else {
+      prove @is_planned(batch, policy, none, key)
       continue
     }
 
-    if not @can_change_at(key, batch.stamp()) {
-      prove not @suits_key(batch, key)
+    // An overwrite has no time, so its batch's date can't be too early for it.
+    if write is :change(_) and not @can_change_at(key, batch.stamp()) {
+      prove not @suits_key(batch, policy, key)
       fail :time_went_back(batch: batch.commit.batch, key)
     }
 
-    prove @is_planned(batch, some(row), key)
-    changed[key] = row
+    prove @is_planned(batch, policy, some(write), key)
+    writes[key] = write
   }
 
-  changed
+  writes
 }
 
 fn History.can_change_at(self, key: Str, stamp: Stamp) -> Bool {
@@ -201,53 +204,61 @@ fn History.can_change_at(self, key: Str, stamp: Stamp) -> Bool {
 }
 
 // Whether the batch comes next, and there's no reason to refuse it.
-internal spec fn History.suits(self, batch: Batch) -> Bool {
-  @position == batch.commit.previous and every key: Text { @suits_key(batch, key) }
+internal spec fn History.suits(self, batch: Batch, policy: Policy) -> Bool {
+  @position == batch.commit.previous and every key: Text { @suits_key(batch, policy, key) }
 }
 
-// No event updates a missing row. If the row changes, the batch isn't dated more than 300 seconds
-// before its last change.
-spec fn History.suits_key(self, batch: Batch, key: Text) -> Bool {
+// No event updates a missing row. If a version opens or closes, the batch isn't dated more than 300
+// seconds before the key's last change.
+spec fn History.suits_key(self, batch: Batch, policy: Policy, key: Text) -> Bool {
   row = open_row(@versions(key))
   events = events_of(batch, key)
   not updates_missing_row(row is not none, events)
-    and (is_net_row(row, events, row) or every version in @versions(key) {
+    and (not policy.opens_or_closes(row, events) or every version in @versions(key) {
       version.start.time - batch.commit.time <= 300s
         and (version.closed() is not some(end) or end.time - batch.commit.time <= 300s)
     })
 }
 
-// Whether this is the key's right entry in `changed_rows`, which has none if the row stays as it
-// is.
-spec fn History.is_planned(self, batch: Batch, entry: Columns??, key: Text) -> Bool {
+// Whether this is the key's right entry in `planned_writes`, which has none if it's untouched.
+spec fn History.is_planned(self, batch: Batch, policy: Policy, entry: Write?, key: Text) -> Bool {
   opaque
-  if not @suits_key(batch, key) { return false }
-  before = open_row(@versions(key))
-  row = entry else return is_net_row(before, events_of(batch, key), before)
-  is_net_row(before, events_of(batch, key), row)
-    and row != before
-    and @can_change_at(key, batch.stamp())
+  @suits_key(batch, policy, key)
+    and policy.is_write_for(open_row(@versions(key)), events_of(batch, key), entry)
+    and if entry is some(:change(_)) { @can_change_at(key, batch.stamp()) }
+}
+
+spec fn is_written(write: Write, was: [Version], now: [Version], key: Text, stamp: Stamp) -> Bool {
+  match write {
+    :change(row) => is_one_change(was, now, key, stamp) and identical(open_row(now), row)
+    :overwrite(row) =>
+      is_one_overwrite(was, now, stamp.position) and identical(open_row(now), some(row))
+  }
 }
 
 // Whether this history is what the batch makes of the one before it.
-internal spec fn History.is_next(self, before: History, batch: Batch) -> Bool {
+internal spec fn History.is_next(self, before: History, batch: Batch, policy: Policy) -> Bool {
   stamp = Stamp { position: batch.commit.position, time: batch.commit.time }
   before.position == batch.commit.previous and @position == stamp.position and every key: Text {
     was = before.versions(key)
     now = @versions(key)
-    is_net_row(open_row(was), events_of(batch, key), open_row(now))
-      and if open_row(now) == open_row(was) {
-        identical(now, was)
-      } else {
-        is_one_change(was, now, key, stamp)
-      }
+    events = events_of(batch, key)
+    if policy.opens_or_closes(open_row(was), events) {
+      is_one_change(was, now, key, stamp)
+        and policy.is_new_row(open_row(was), events, open_row(now))
+    } else if policy.changes_any(:overwritten, open_row(was), events) {
+      is_one_overwrite(was, now, stamp.position)
+        and policy.is_overwritten_row(open_row(was), events, open_row(now))
+    } else {
+      identical(now, was)
+    }
   }
 }
 
 // Whether this history goes on from an earlier one, without going back or rewriting its past.
-internal spec fn History.continues(self, earlier: History) -> Bool {
+internal spec fn History.continues(self, earlier: History, policy: Policy) -> Bool {
   earlier.position <= @position and every key: Text {
-    keeps_the_past(earlier.versions(key), @versions(key), earlier.position)
+    keeps_the_past(earlier.versions(key), @versions(key), earlier.position, policy)
   }
 }
 

@@ -4,7 +4,7 @@ import ./version { End }
 
 // Applies the events as one batch, whose commit is at the next multiple of 10.
 fn History.commit(edit self, day_number: Int, events: [Event]) {
-  @apply(batch_after(@position, day_number, events))
+  @apply(batch_after(@position, day_number, events), Policy {})
 }
 
 fn batch_after(previous: Position, day_number: Int, events: [Event]) -> Batch {

@@ -7,7 +7,7 @@ import net { Host }
 import ./batch { Batch }
 import ./feed { Feed, Page, Position, Record }
 import ./history { rows_of }
-import ./versions { History, Loader, Progress, Version }
+import ./versions { History, Loader, Policy, Progress, Version }
 
 // After a loader has taken in some records, a replay of any prefix of them changes nothing, even if
 // the records or the prefix end in the middle of a batch.
@@ -57,7 +57,7 @@ pub fn a_sound_batch_is_applied(
     invariant if loader.position() == before.position {
       identical(loader.history, before) and loader.awaits(batch)
     } else {
-      loader.history.is_next(before, batch) and loader.holds_nothing()
+      loader.history.is_next(before, batch, loader.policy) and loader.holds_nothing()
     }
 
     invariant every earlier in records[..at] { loader.has_seen(earlier) }
@@ -66,7 +66,7 @@ pub fn a_sound_batch_is_applied(
   }
 
   proof loader.has_not_seen_all_of(batch)
-  proof_only(loader.history.is_next(before, batch) and loader.holds_nothing())
+  proof_only(loader.history.is_next(before, batch, loader.policy) and loader.holds_nothing())
 }
 
 // A loader never goes on waiting for a batch that it has been sent in full, since no later read
@@ -87,7 +87,7 @@ pub fn no_whole_batch_is_waited_for(edit loader: Loader, batch: Batch, records: 
 
 // `catch_up` is only proved for the closures that it's given. This one may give any answer at all.
 pub fn catch_up_with_any_feed(edit loader: Loader, host: Host) -> Progress {
-  claim loader.history.continues(old loader.history)
+  claim loader.history.continues(old loader.history, loader.policy)
   claim before Loader.receive(_, record) {
     any Feed.read returned answer { page_in(answer) is some(page) and page.records.has(record) }
   }
@@ -164,10 +164,11 @@ pub proof fn only_a_delete_hides_a_key(history: History, key: Text, time: Moment
 pub proof fn a_change_is_dated_near_its_commit(
   before: History,
   batch: Batch,
+  policy: Policy,
   after: History,
   key: Text,
 ) {
-  require before.suits(batch), after.is_next(before, batch)
+  require before.suits(batch, policy), after.is_next(before, batch, policy)
   claim every version in after.versions(key) {
     (version.start.position <= before.position
         or 0s <= version.start.time - batch.commit.time <= 300s)
@@ -211,8 +212,13 @@ pub proof fn a_saved_history_comes_back(history: History, rows: [Version]) {
 // A table holds a history as it was saved, and loading has gone on since. Writing the changed rows,
 // each in place of any row with its key and start position, leaves just the rows of the new
 // history.
-pub proof fn saving_the_changes_is_enough(saved: History, now: History, row: Version) {
-  require now.continues(saved)
+pub proof fn saving_the_changes_is_enough(
+  saved: History,
+  now: History,
+  policy: Policy,
+  row: Version,
+) {
+  require now.continues(saved, policy)
 
   spec changes = now.changed_after(saved.position)
   spec is_written = any change in changes { identical(change, row) }

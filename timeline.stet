@@ -1,6 +1,7 @@
 // The versions of one key.
 
 import ./feed { Columns, Position }
+import ./policy { Policy }
 import ./version { Stamp, Version }
 
 // How long before a key's last change a commit may be dated, since a server's clock can step back.
@@ -85,6 +86,19 @@ pub fn Timeline.change(edit self, key: Str, take row: Columns?, commit: Stamp) {
   if take row is some(columns) { @versions.push(Version { key, columns, start: stamp }) }
 }
 
+// Gives the open version a new row, in place.
+pub fn Timeline.overwrite(edit self, take row: Columns, position: Position) {
+  proved require @versions.last() is some(last)
+    and last.end is :open
+    and last.last_write() < position
+  claim is_one_overwrite(old @versions, @versions, position)
+  claim identical(open_row(@versions), some(old row))
+
+  edit open = @versions[@versions.size - 1]
+  open.columns = row
+  open.last_overwrite = position
+}
+
 // Each version ends at a later commit than it starts at, and has ended by the time that any later
 // one starts. So no two start at the same position. An overwrite lies between its version's start
 // and end.
@@ -105,9 +119,14 @@ pub spec fn open_row(versions: [Version]) -> Columns? {
   if versions.last() is some(last) and last.end is :open { last.columns } else { none }
 }
 
-// Every version is still there as it was, except that an open one may have been closed. That
-// closing, and any new version, came after this position.
-pub spec fn keeps_the_past(before: [Version], after: [Version], position: Position) -> Bool {
+// Every version is still there as it was, except that an open one may have been overwritten or
+// closed. That, and any new version, came after this position.
+pub spec fn keeps_the_past(
+  before: [Version],
+  after: [Version],
+  position: Position,
+  policy: Policy,
+) -> Bool {
   before.size <= after.size and every at, now in after {
     if at >= before.size {
       now.start.position > position
@@ -115,7 +134,15 @@ pub spec fn keeps_the_past(before: [Version], after: [Version], position: Positi
       identical(now, before[at])
         or (identical(Version { ..now, end: :open }, before[at])
           and now.has_changed_after(position))
+        or (now.was_overwritten_after(position) and is_overwrite_of(before[at], now, policy))
     }
+  }
+}
+
+// The version was open, and has kept its key, its start and all but its overwritten columns.
+spec fn is_overwrite_of(was: Version, now: Version, policy: Policy) -> Bool {
+  was.end is :open and now.key == was.key and now.start == was.start and every name: Text {
+    policy.kind_of(name) is :overwritten or now.columns.get(name) == was.columns.get(name)
   }
 }
 
@@ -149,6 +176,25 @@ pub spec fn is_one_change(before: [Version], after: [Version], key: Str, commit:
       identical(after[at], Version { ..version, end })
     })
     and every version in after[before.size..] {
-      version.key == key and version.start == stamp and version.end is :open
+      version.key == key
+        and version.start == stamp
+        and version.end is :open
+        and version.last_overwrite is none
     }
+}
+
+// The open version was overwritten by the commit at this position, and only its columns may differ
+// besides. The closed ones are as they were, and there's no new one.
+pub spec fn is_one_overwrite(before: [Version], after: [Version], position: Position) -> Bool {
+  after.size == before.size and every at, version in before {
+    if version.end is :open {
+      identical(after[at], Version {
+        ..version,
+        columns: after[at].columns,
+        last_overwrite: position,
+      })
+    } else {
+      identical(after[at], version)
+    }
+  }
 }

@@ -7,6 +7,7 @@ part proofs/versions
 import ./batch { Batch, PartialBatch, adding_a_record_of_the_batch, all_of_a_batch_is_whole }
 import ./feed { Bookmark, Cursor, Feed, Page, Position, Record }
 import ./history
+import ./policy
 import ./problem
 import ./version
 
@@ -14,17 +15,21 @@ pub type History = history.History
 pub type Version = version.Version
 pub type Stamp = version.Stamp
 pub type End = version.End
+pub type Policy = policy.Policy
+pub type ColumnKind = policy.ColumnKind
 pub type Problem = problem.Problem
 pub type RestoreError = history.RestoreError
 
 // Keeps a history up to date. It holds the records of a batch back until all of them have arrived.
 pub type Loader {
   pub readonly history: History,
+  pub readonly policy: Policy,
   pending: PartialBatch = PartialBatch(),
   cursor: Cursor? = none,  // Where the last page ended.
 }
   claim not @pending.is_whole()
   claim if @pending.commit is some(commit) { commit.previous == @history.position }
+  claim every method { identical(@policy, old @policy) }
 
 // What became of a record.
 pub type Outcome =
@@ -52,18 +57,22 @@ pub ReadError is Shown {
   }
 }
 
-pub fn Loader.new() -> Loader {
+// With no policy, every column is versioned.
+pub fn Loader.new(take column_policy: Policy = Policy {}) -> Loader {
   claim result.position() == 0 and result.holds_nothing()
+  claim identical(result.policy, old column_policy)
   claim every key: Text { result.history.versions(key).is_empty() }
 
-  Loader { history: History() }
+  Loader { history: History(), policy: column_policy }
 }
 
-// Goes on from a history, such as one that `History.restore` made after a restart.
-pub fn Loader.resume(take saved: History) -> Loader {
+// Goes on from a history, such as one that `History.restore` made after a restart. A history
+// doesn't keep its policy, so give that again, or another.
+pub fn Loader.resume(take saved: History, take column_policy: Policy = Policy {}) -> Loader {
   claim identical(result.history, old saved) and result.holds_nothing()
+  claim identical(result.policy, old column_policy)
 
-  Loader { history: saved }
+  Loader { history: saved, policy: column_policy }
 }
 
 // The position of the last commit that was applied. Save it with the history's rows.
@@ -74,12 +83,12 @@ pub fn Loader.position(self) -> Position { @history.position }
 pub fn Loader.receive(edit self, take record: Record) -> ignorable Outcome fails Problem {
   claim (succeeds and result is :skipped) == ((old record).position() <= old @position())
   claim if (old self).has_seen(old record) { succeeds and identical(self, old self) }
-  claim @history.continues(old @history)
+  claim @history.continues(old @history, @policy)
   claim if succeeds and result is :applied {
     any batch: Batch {
       (old @pending).is_completed_by(old record, batch)
-        and (old @history).suits(batch)
-        and @history.is_next(old @history, batch)
+        and (old @history).suits(batch, @policy)
+        and @history.is_next(old @history, batch, @policy)
     }
   } else {
     identical(@history, old @history)
@@ -105,7 +114,7 @@ pub fn Loader.receive(edit self, take record: Record) -> ignorable Outcome fails
     if (old self).awaits(batch) and batch.has(old record) {
       succeeds
         and if (old @pending).is_completed_by(old record, batch) {
-          result is :applied and @history.is_next(old @history, batch)
+          result is :applied and @history.is_next(old @history, batch, @policy)
         } else {
           result is :held and @awaits(batch)
         }
@@ -145,15 +154,15 @@ pub fn Loader.receive(edit self, take record: Record) -> ignorable Outcome fails
   spec before = @history
   prove every expected: Batch {
     if (old self).awaits(expected) and expected.has(old record) {
-      before.suits(batch) and every after: History {
-        if after.is_next(before, batch) { after.is_next(before, expected) }
+      before.suits(batch, @policy) and every after: History {
+        if after.is_next(before, batch, @policy) { after.is_next(before, expected, @policy) }
       }
     }
   } by {
-    history.same_records_act_alike(before, batch, expected)
+    history.same_records_act_alike(before, batch, expected, @policy)
   }
 
-  @history.apply(batch)
+  @history.apply(batch, @policy)
   :applied
 }
 
@@ -167,7 +176,7 @@ pub fn Loader.receive(edit self, take record: Record) -> ignorable Outcome fails
 // all of its program's rights.
 pub fn Loader.catch_up(edit self, read_from: fn(Bookmark) -> Feed.read) -> Progress
     fails Problem | ReadError {
-  claim @history.continues(old @history)
+  claim @history.continues(old @history, @policy)
   claim fails == (Loader.read_page failed _ or Loader.receive failed _)
 
   // It takes in all that it reads, and nothing else.
@@ -259,7 +268,7 @@ pub fn Loader.catch_up(edit self, read_from: fn(Bookmark) -> Feed.read) -> Progr
 }
 
 fn Loader.receive_all(edit self, take records: List<Record>) fails Problem {
-  claim @history.continues(old @history)
+  claim @history.continues(old @history, @policy)
   claim fails == Loader.receive failed _
   claim if fails { @holds_nothing() }
   claim if succeeds {
@@ -269,12 +278,12 @@ fn Loader.receive_all(edit self, take records: List<Record>) fails Problem {
   }
 
   for at, record in take records {
-    invariant @history.continues(old @history)
+    invariant @history.continues(old @history, @policy)
     invariant every other: Record {
       if (old records)[..at].has(other) or (old self).has_seen(other) { @has_seen(other) }
     }
 
-    proof history.going_on_is_transitive(old @history, @history)
+    proof history.going_on_is_transitive(old @history, @history, @policy)
     @receive(record)
   }
 }
@@ -308,5 +317,5 @@ internal spec fn Loader.holds_nothing(self) -> Bool { @pending.is_empty() and @c
 
 // Whether the batch can be applied next, and any records that are being held are its own.
 internal spec fn Loader.awaits(self, batch: Batch) -> Bool {
-  @history.suits(batch) and @pending.is_part_of(batch)
+  @history.suits(batch, @policy) and @pending.is_part_of(batch)
 }

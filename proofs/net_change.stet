@@ -3,7 +3,8 @@ part of net_change
 pub spec fn act_alike(a: [Event], b: [Event]) -> Bool {
   every before: Columns? {
     updates_missing_row(before is not none, a) == updates_missing_row(before is not none, b)
-      and every after: Columns? { is_net_row(before, a, after) == is_net_row(before, b, after) }
+      and exists_after(before is not none, a) == exists_after(before is not none, b)
+      and every name: Text { net_cell(before, a, name) == net_cell(before, b, name) }
   }
 }
 
