@@ -1,7 +1,7 @@
 // Compares a loader that faces faults and restarts with a plain model of the spec.
 
-import versions { History, Loader, Version }
-import versions/feed { Change, Columns, Feed, Missing, Operation }
+import versions { ColumnKind, History, Loader, Policy, Problem, Version }
+import versions/feed { Change, Columns, Commit, Event, Feed, Missing, Operation }
 import ../samples { day }
 
 with feed
@@ -11,6 +11,23 @@ type Key = ann | bo
 type Column = city | tier
 type Value = red | blue
 data Edit { key: Key, operation: Operation, cells: List<(Column, Value?)> }
+
+fn Edit.change(self) -> Change {
+  var columns = Columns()
+  for (column, value) in @cells { columns[column.name] = value.map(color => Text(color.name)) }
+  Change { key: @key.name, operation: @operation, columns }
+}
+
+// The kind of `tier` is the one for all the rest.
+data Kinds { city: ColumnKind = :versioned, tier: ColumnKind = :versioned }
+
+fn Kinds.policy(self) -> Policy {
+  Policy { columns: Map.of_pairs([("city", @city)]), rest: @tier }
+}
+
+fn Kinds.pick(self, columns: Columns, wanted: [ColumnKind]) -> Columns {
+  columns.filter((name, _) => wanted.has(if name == "city" { @city } else { @tier }))
+}
 
 data Round {
   batches: List<List<Edit>>,
@@ -27,19 +44,23 @@ type Slip = Int where 0 <= it <= 300
 type SmallLimit = Int where 1 <= it <= 5
 type Sequel = carry_on | save | restart
 
-data ModelRow { key: Text, columns: Columns, from: Moment, to: Moment?, is_deleted: Bool }
+data ModelRow {
+  key: Text,
+  columns: Columns,
+  from: Moment,
+  to: Moment?,
+  is_deleted: Bool,
+  last_overwrite: Int?,
+}
 
 // The source table, and its history after each batch.
-data Model { source: Map<Text, Columns> = Map(), tables: List<List<ModelRow>> = [[]] }
+data Model { kinds: Kinds, source: Map<Text, Columns> = Map(), tables: List<List<ModelRow>> = [[]] }
 
 // Makes the edits in the source, and returns the changes that a database would log for them.
 fn Model.edit_source(edit self, edits: [Edit]) -> List<Change> {
   var changes = List<Change>()
-  for Edit { key: name, operation, cells } in edits {
-    key = Text(name.name)
-    var columns = Columns()
-    for (column, value) in cells { columns[column.name] = value.map(color => Text(color.name)) }
-
+  for each_edit in edits {
+    Change { key, operation, columns } = each_edit.change()
     match operation {
       :insert => @source[key] = columns
       :delete => _ = @source.swap_remove(key)
@@ -66,10 +87,17 @@ fn Model.date_for(self, key: Str, time: Moment) -> Moment {
 }
 
 // Compares a snapshot of the source with the open rows. It never sees an event.
-fn Model.take_snapshot(edit self, time: Moment) {
+fn Model.take_snapshot(edit self, time: Moment, position: Int) {
   var rows = copy @tables[@tables.size - 1]
   for edit row in rows {
-    if row.to is none and @source.get(row.key) != row.columns {
+    if row.to is not none { continue }
+    if @source.get(row.key) is some(now)
+        and @kinds.pick(now, [:versioned]) == @kinds.pick(row.columns, [:versioned]) {
+      var columns = @kinds.pick(row.columns, [:versioned, :ignored])
+      for name, value in @kinds.pick(now, [:overwritten]) { columns[name] = value }
+      if columns != row.columns { row.last_overwrite = position }
+      row.columns = columns
+    } else {
       row.to = @date_for(row.key, time)
       row.is_deleted = not @source.has(row.key)
     }
@@ -77,11 +105,26 @@ fn Model.take_snapshot(edit self, time: Moment) {
 
   for key, columns in @source {
     if not rows.any(row => row.key == key and row.to is none) {
-      rows.push(ModelRow { key, columns, from: @date_for(key, time), to: none, is_deleted: false })
+      rows.push(ModelRow {
+        key,
+        columns: @kinds.pick(columns, [:versioned, :overwritten]),
+        from: @date_for(key, time),
+        to: none,
+        is_deleted: false,
+        last_overwrite: none,
+      })
     }
   }
 
   @tables.push(rows)
+}
+
+// What was ignored is lost, so a new policy only knows what the open rows hold.
+fn Model.change_policy(edit self, kinds: Kinds) {
+  @kinds = kinds
+  for row in @tables[@tables.size - 1] {
+    if row.to is none { @source[row.key] = row.columns }
+  }
 }
 
 fn expect_rows(actual: [Version], expected: [ModelRow]) {
@@ -91,6 +134,7 @@ fn expect_rows(actual: [Version], expected: [ModelRow]) {
     from: version.start.time,
     to: version.closed()?.time,
     is_deleted: version.end is :deleted(_),
+    last_overwrite: version.last_overwrite,
   })
 
   expect rows.sorted_by(row => row.key[..]) == expected.sorted_by(row => row.key[..])
@@ -105,24 +149,28 @@ fn Warehouse.save(edit self, history: History) {
 }
 
 // Loads as a nightly job would: it starts from each key's latest row, catches up, and saves.
-fn Warehouse.refresh(edit self) {
+fn Warehouse.refresh(edit self, policy: Policy) {
   var latest = Map<Text, Version>()
   for row in @rows.values().sorted_by(row => row.start.position) { latest[row.key] = row }
 
-  var loader = Loader.resume(History.restore(@position, latest.values()))
+  var loader = Loader.resume(History.restore(@position, latest.values()), policy)
   _ = loader.catch_up(from => Feed.read("log.example.com", from))
   @save(loader.history)
 }
 
-test "the history is that of snapshots of the source, whatever the faults" (rounds: List<Round>) {
-  var model = Model {}, loader = Loader(), warehouse = Warehouse {}, nightly = Warehouse {}
+fn compare_with_model(kinds: Kinds, rounds: [Round]) {
+  policy = kinds.policy()
+  var model = Model { kinds }
+  var loader = Loader(policy)
+  var warehouse = Warehouse {}
+  var nightly = Warehouse {}
   var ends: List<Int> = [0], today = 0
   for round in rounds {
     if round.is_next_day { today += 1 }
     now = day(today) - 1s * round.slip
     for edits in round.batches {
       Feed.commit(now, model.edit_source(edits))
-      model.take_snapshot(now)
+      model.take_snapshot(now, Feed.head)
       ends.push(Feed.head)
     }
 
@@ -141,7 +189,7 @@ test "the history is that of snapshots of the source, whatever the faults" (roun
     expect loader.position() == ends[whole_batches]
     expect_rows(loader.history.changed_after(0), model.tables[whole_batches])
 
-    nightly.refresh()
+    nightly.refresh(policy)
     expect nightly.position == ends[whole_batches]
     expect_rows(nightly.rows.values(), model.tables[whole_batches])
 
@@ -152,7 +200,73 @@ test "the history is that of snapshots of the source, whatever the faults" (roun
         expect_rows(warehouse.rows.values(), model.tables[whole_batches])
       }
       :restart =>
-        loader = Loader.resume(History.restore(warehouse.position, warehouse.rows.values()))
+        loader = Loader.resume(History.restore(warehouse.position, warehouse.rows.values()), policy)
     }
   }
+}
+
+test "the history is that of snapshots of the source, whatever the faults" (rounds: List<Round>) {
+  compare_with_model(Kinds {}, rounds)
+}
+
+test "under any one policy, faults and restarts lose no overwrite" (
+  kinds: Kinds,
+  rounds: List<Round>,
+) {
+  compare_with_model(kinds, rounds)
+}
+
+test "the policy may change at any restart" (runs: List<(Kinds, List<List<Edit>>)>) {
+  var model = Model { kinds: Kinds {} }, nightly = Warehouse {}
+  for today, (kinds, batches) in runs {
+    model.change_policy(kinds)
+    for edits in batches {
+      Feed.commit(day(today), model.edit_source(edits))
+      model.take_snapshot(day(today), Feed.head)
+    }
+
+    nightly.refresh(kinds.policy())
+    expect_rows(nightly.rows.values(), model.tables[model.tables.size - 1])
+  }
+}
+
+// The clock jumps back by up to 600 seconds and edits may update a missing key, so a batch may be
+// refused. It has to be refused for both loaders or for neither.
+test "versions are those that the feed gives with only its versioned columns" (
+  kinds: Kinds,
+  batches: List<(Slip, List<Edit>)>,
+) {
+  var loader = Loader(kinds.policy()), plain = Loader()
+  for (slip, edits) in batches {
+    time = day(1) - 2s * slip
+    changes = edits.map(each_edit => each_edit.change())
+    stripped =
+      changes.map(change => Change { ..change, columns: kinds.pick(change.columns, [:versioned]) })
+    expect refusal_of(edit loader, time, changes) == refusal_of(edit plain, time, stripped)
+    expect plain.history.changed_after(0)
+      == loader.history.changed_after(0).map(version => Version {
+        ..version,
+        columns: kinds.pick(version.columns, [:versioned]),
+        last_overwrite: none,
+      })
+  }
+}
+
+// Sends the changes as the loader's next batch.
+fn refusal_of(edit loader: Loader, time: Moment, changes: [Change]) -> Problem? {
+  previous = loader.position()
+  for at, Change { key, operation, columns } in changes {
+    loader.receive(:event(Event { position: previous + at + 1, batch: 1, key, operation, columns }))
+  }
+
+  commit = Commit {
+    position: previous + changes.size + 1,
+    batch: 1,
+    previous,
+    event_count: changes.size,
+    time,
+  }
+
+  _ = loader.receive(:commit(commit)) catch problem { return problem }
+  none
 }
