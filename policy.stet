@@ -23,7 +23,12 @@ internal fn Policy.write_for(self, before: Columns?, take net: Columns?) -> Writ
     if is_net_row(before, events, old net) { @is_write_for(before, events, result) }
   }
 
-  var row = take net else return if before is none { none } else { :change(none) }
+  if net == before { return none }
+
+  // Looking up each column's kind would slow wide rows down for a loader with no policy.
+  if @columns.is_empty() and @rest is :versioned { return :change(net) }
+
+  var row = take net else return :change(none)
   if before is some(open) and not @differ_in(:versioned, open, row) {
     if not @differ_in(:overwritten, open, row) { return none }
     return :overwrite(@overwritten(open, row))
