@@ -222,9 +222,24 @@ pub proof fn saving_the_changes_is_enough(
 
   spec changes = now.changed_after(saved.position)
   spec is_written = any change in changes { identical(change, row) }
-  spec is_overwritten = any change in changes {
+  spec is_replaced = any change in changes {
     change.key == row.key and change.start.position == row.start.position
   }
 
-  claim now.has(row) == (is_written or (saved.has(row) and not is_overwritten))
+  claim now.has(row) == (is_written or (saved.has(row) and not is_replaced))
+
+  // Each of the key's versions is either among the changes, or just as it was saved.
+  spec was = saved.versions(row.key)
+  spec versions = now.versions(row.key)
+  prove every at, version in versions {
+    version.has_changed_after(saved.position) or (at < was.size and identical(version, was[at]))
+  }
+
+  prove every at, version in was { versions[at].start == version.start }
+  prove every change in changes { now.has(change) and change.has_changed_after(saved.position) }
+  prove every version in versions {
+    if version.has_changed_after(saved.position) {
+      any change in changes { identical(change, version) }
+    }
+  }
 }
