@@ -5,7 +5,7 @@ part proofs/history
 import ./batch { Batch, records_settle_a_batch }
 import ./feed { Columns, Event, Position, Record }
 import ./net_change { act_alike, equal_events_act_alike, net_row, updates_missing_row }
-import ./policy { Policy, Write }
+import ./policy { Policy, Write, stripped_events_act_alike, stripped_events_of }
 import ./problem { Problem }
 import ./timeline { Timeline, is_one_change, is_one_overwrite, keeps_the_past, open_row }
 import ./version { Stamp, Version }
@@ -210,7 +210,7 @@ internal spec fn History.suits(self, batch: Batch, policy: Policy) -> Bool {
 
 // No event updates a missing row. If a version opens or closes, the batch isn't dated more than 300
 // seconds before the key's last change.
-spec fn History.suits_key(self, batch: Batch, policy: Policy, key: Text) -> Bool {
+internal spec fn History.suits_key(self, batch: Batch, policy: Policy, key: Text) -> Bool {
   row = open_row(@versions(key))
   events = events_of(batch, key)
   not updates_missing_row(row is not none, events)
@@ -285,6 +285,6 @@ internal spec fn rows_of(rows: [Version], key: Text) -> [Version] {
   rows.filter(row => row.key == key)
 }
 
-spec fn events_of(batch: Batch, key: Text) -> [Event] {
+internal spec fn events_of(batch: Batch, key: Text) -> [Event] {
   batch.events.filter(event => event.key == key)
 }

@@ -1,7 +1,10 @@
 // Chooses which columns make a version.
 
+part proofs/policy
+
 import ./feed { Columns, Event }
 import ./net_change { cell, exists_after, is_net_row, net_cell }
+import ./version { Version }
 
 pub type ColumnKind =
   | versioned    // A change closes the open version and opens the next.
@@ -127,5 +130,29 @@ internal spec fn Policy.is_overwritten_row(
       } else {
         cell(before, name)
       }
+  }
+}
+
+// Whether `plain` is this row with its overwritten and ignored columns taken out.
+internal spec fn Policy.strips(self, row: Columns, plain: Columns) -> Bool {
+  every name: Text {
+    plain.get(name) == if @kind_of(name) is :versioned { row.get(name) } else { none }
+  }
+}
+
+internal spec fn Policy.strips_events(self, events: [Event], plain: [Event]) -> Bool {
+  events.size == plain.size and every at, event in events {
+    plain[at].key == event.key
+      and plain[at].operation == event.operation
+      and @strips(event.columns, plain[at].columns)
+  }
+}
+
+// Whether the versions have the same starts and ends, and `plain` has just the versioned values.
+internal spec fn Policy.strips_versions(self, versions: [Version], plain: [Version]) -> Bool {
+  versions.size == plain.size and every at, version in versions {
+    plain[at].start == version.start
+      and plain[at].end == version.end
+      and @strips(version.columns, plain[at].columns)
   }
 }

@@ -6,7 +6,9 @@ must terminate
 import net { Host }
 import ./batch { Batch }
 import ./feed { Feed, Page, Position, Record }
-import ./history { rows_of }
+import ./history { a_stripped_key_acts_alike, events_of, rows_of }
+import ./net_change { cell, is_net_row, net_cell }
+import ./timeline { is_one_change, open_row }
 import ./versions { History, Loader, Policy, Progress, Version }
 
 // After a loader has taken in some records, a replay of any prefix of them changes nothing, even if
@@ -175,6 +177,88 @@ pub proof fn a_change_is_dated_near_its_commit(
       and if version.closed() is some(end) and end.position > before.position {
         0s <= end.time - batch.commit.time <= 300s
       }
+  }
+}
+
+// Overwritten and ignored columns never open or close a version. Take them out of a history and a
+// batch, and load those with no policy. The batch suits both or neither, and the two histories
+// still differ only by those columns, so the same goes for the batch after it.
+pub proof fn only_versioned_columns_make_versions(
+  policy: Policy,
+  before: History,
+  batch: Batch,
+  after: History,
+  plain_before: History,
+  plain_batch: Batch,
+  plain_after: History,
+) {
+  require before.position == plain_before.position, batch.commit == plain_batch.commit
+  require every key: Text {
+    policy.strips_versions(before.versions(key), plain_before.versions(key))
+  }
+
+  require policy.strips_events(batch.events, plain_batch.events)
+  claim before.suits(batch, policy) == plain_before.suits(plain_batch, Policy {})
+  claim if after.is_next(before, batch, policy)
+      and plain_after.is_next(plain_before, plain_batch, Policy {}) {
+    every key: Text {
+      policy.strips_versions(after.versions(key), plain_after.versions(key))
+    }
+  }
+
+  prove every key: Text {
+    before.suits_key(batch, policy, key) == plain_before.suits_key(plain_batch, Policy {}, key)
+      and if after.is_next(before, batch, policy)
+          and plain_after.is_next(plain_before, plain_batch, Policy {}) {
+            policy.strips_versions(after.versions(key), plain_after.versions(key))
+          }
+  } by {
+    a_stripped_key_acts_alike(policy, before, batch, plain_before, plain_batch, key)
+  }
+}
+
+// Whichever way a batch writes a key, its current row has the latest value of each column that
+// isn't ignored. If that row is any different, it's among the rows to save.
+pub proof fn no_value_is_lost(
+  before: History,
+  batch: Batch,
+  policy: Policy,
+  after: History,
+  key: Text,
+) {
+  spec was = open_row(before.versions(key))
+  spec now = open_row(after.versions(key))
+
+  require after.is_next(before, batch, policy)
+
+  claim every name: Text {
+    policy.kind_of(name) is :ignored
+      or cell(now, name) == net_cell(was, events_of(batch, key), name)
+  }
+
+  claim if now != was and after.versions(key).last() is some(latest) {
+    any row in after.changed_after(before.position) { identical(row, latest) }
+  }
+}
+
+// With no policy, a key's row is just what the batch's events leave. It makes a version if it
+// differs, and nothing is overwritten.
+pub proof fn no_policy_versions_every_column(
+  before: History,
+  batch: Batch,
+  after: History,
+  key: Text,
+) {
+  spec was = before.versions(key)
+  spec now = after.versions(key)
+
+  require after.is_next(before, batch, Policy {})
+
+  claim is_net_row(open_row(was), events_of(batch, key), open_row(now))
+  claim if open_row(now) == open_row(was) {
+    identical(now, was)
+  } else {
+    is_one_change(was, now, key, batch.stamp())
   }
 }
 

@@ -28,3 +28,37 @@ internal proof fn going_on_is_transitive(first: History, second: History, policy
     if third.continues(second, policy) { third.continues(first, policy) }
   }
 }
+
+internal proof fn a_stripped_key_acts_alike(
+  policy: Policy,
+  before: History,
+  batch: Batch,
+  plain_before: History,
+  plain_batch: Batch,
+  key: Text,
+) {
+  spec row = open_row(before.versions(key))
+  spec events = events_of(batch, key)
+  spec plain_row = open_row(plain_before.versions(key))
+  spec plain_events = events_of(plain_batch, key)
+
+  require policy.strips_versions(before.versions(key), plain_before.versions(key))
+  require batch.commit == plain_batch.commit, policy.strips_events(batch.events, plain_batch.events)
+
+  claim before.suits_key(batch, policy, key) == plain_before.suits_key(plain_batch, Policy {}, key)
+  claim every after: History {
+    every plain_after: History {
+      if after.is_next(before, batch, policy)
+          and plain_after.is_next(plain_before, plain_batch, Policy {}) {
+        policy.strips_versions(after.versions(key), plain_after.versions(key))
+      }
+    }
+  }
+
+  stripped_events_of(policy, batch.events, plain_batch.events, key)
+  stripped_events_act_alike(policy, row, events, plain_row, plain_events)
+  prove policy.opens_or_closes(row, events) == Policy {}.opens_or_closes(plain_row, plain_events)
+  prove not Policy {}.changes_any(:overwritten, plain_row, plain_events)
+  prove updates_missing_row(row is not none, events)
+    == updates_missing_row(plain_row is not none, plain_events)
+}
