@@ -76,8 +76,10 @@ pub fn History.restore(position: Position, rows: [Version]) -> History fails Res
     timelines[key] = timeline
   }
 
-  // No key was passed over, so one with no timeline had no rows.
+  // No key was passed over.
   prove every row in rows { timelines.has(row.key) }
+
+  // So a key with no timeline had no rows.
   prove every key: Text { timelines.has(key) or rows_of(rows, key).size == 0 }
   History { position, timelines }
 }

@@ -12,6 +12,7 @@ pub fn net_row(take start: Columns?, events: [Event]) -> Columns? fails Problem 
 
   var row = start
   for at, event in events {
+    // There's a row unless the latest event was a delete, or there was none to begin with.
     invariant (row is not none) == exists_after(old start is not none, events[..at])
 
     // The row holds, column by column, what the events so far have left.

@@ -286,9 +286,11 @@ pub proof fn a_saved_history_comes_back(history: History, rows: [Version]) {
   require is_permutation(rows, history.changed_after(0))
   claim History.restore(history.position, rows).is_same_as(history)
 
-  // The whole table has each key's versions, and reordering it only reorders those.
   prove every key: Text { is_permutation(history.versions(key), rows_of(rows, key)) } by {
+    // The whole table has each key's versions.
     whole_table_lacks_nothing(history, key)
+
+    // Reordering it only reorders those.
     permutation_filter(rows, history.changed_after(0), row => row.key == key)
   }
 }
@@ -312,14 +314,15 @@ pub proof fn saving_the_changes_is_enough(
 
   claim now.has(row) == (is_written or (saved.has(row) and not is_replaced))
 
-  // Each of the key's versions is either among the changes, or just as it was saved.
   spec was = saved.versions(row.key)
   spec versions = now.versions(row.key)
+
+  // Each of the key's versions has either changed since the save, or is just as it was saved.
   prove every at, version in versions {
     version.has_changed_after(saved.position) or (at < was.size and identical(version, was[at]))
   }
 
-  prove every at, version in was { versions[at].start == version.start }
+  // The changes are just the versions that have changed.
   prove every change in changes { now.has(change) and change.has_changed_after(saved.position) }
   prove every version in versions {
     if version.has_changed_after(saved.position) {

@@ -283,6 +283,7 @@ fn Loader.receive_all(edit self, take records: List<Record>) fails Problem {
       if (old records)[..at].has(other) or (old self).has_seen(other) { @has_seen(other) }
     }
 
+    // What keeps this history's past also keeps that of the one that the call began with.
     proof history.going_on_is_transitive(old @history, @history, @policy)
     @receive(record)
   }

@@ -12,19 +12,4 @@ pub spec fn act_alike(a: [Event], b: [Event]) -> Bool {
 pub proof fn equal_events_act_alike(a: [Event], b: [Event]) {
   require a == b
   claim act_alike(a, b)
-
-  prove every before: Text?? {
-    every name: Text { cell_after(before, a, name) == cell_after(before, b, name) }
-  } by {
-    equal_events_leave_equal_cells(before, a, b)
-  }
-}
-
-proof fn equal_events_leave_equal_cells(before: Text??, a: [Event], b: [Event]) {
-  require a == b
-  claim every name: Text { cell_after(before, a, name) == cell_after(before, b, name) }
-
-  if a.size > 0 {
-    equal_events_leave_equal_cells(before, a[..a.size - 1], b[..b.size - 1])
-  }
 }
