@@ -2,8 +2,11 @@
 // behind.
 
 import net { Host }
-import versions { History, Loader, Version }
+import versions { History, Loader, Policy, Version }
 import versions/feed { Bookmark, Columns, Commit, Event, Feed, Operation, Page, Position, Record }
+
+// Only a move makes a version. The table doesn't keep its policy, so each loader is given it.
+const policy = Policy { columns: Map.of_pairs([("tier", :overwritten), ("last_login", :ignored)]) }
 
 // This is the part that a real loader keeps. The caller saves the rows and `loader.position()` in
 // one transaction.
@@ -20,17 +23,17 @@ fn load(edit loader: Loader, saved_position: Position) -> List<Version> {
 fn main() {
   log = sample_log()
 
-  var loader = Loader()
+  var loader = Loader(policy)
   saved_rows = with Feed = SampleFeed { records: log[..5] } { load(edit loader, 0) }
   saved_position = loader.position()
   print_rows("Rows to save at position {saved_position}:", saved_rows)
 
   Console.print("\nAfter a restart, the feed replays from its beginning.")
-  loader = Loader.resume(History.restore(saved_position, saved_rows))
+  loader = Loader.resume(History.restore(saved_position, saved_rows), policy)
   changed_rows = with Feed = SampleFeed { records: log } { load(edit loader, saved_position) }
   print_rows("Rows to save at position {loader.position()}:", changed_rows)
 
-  Console.print("\nThen the log loses its second batch.")
+  Console.print("\nThen the log loses all but its first batch.")
   _ = with Feed = SampleFeed { records: log[..3], head: 3 } { load(edit loader, loader.position()) }
 }
 
@@ -44,7 +47,8 @@ fn print_rows(title: Str, rows: [Version]) {
     }
 
     columns = row.columns.map((name, value) => "{name}={value else "null"}").join(" ")
-    Console.print("  {row.key.pad_end(4)} {columns.pad_end(22)} {date(row.start.time)} {end}")
+    note = if row.last_overwrite is some(position) { ", overwritten at {position}" } else { "" }
+    Console.print("  {row.key.pad_end(4)} {columns.pad_end(22)} {date(row.start.time)} {end}{note}")
   }
 }
 
@@ -52,7 +56,7 @@ fn date(time: Moment) -> Text { "{time}"[..10] }
 
 // It sends two records a read, and its cursor is how many it has sent. With no cursor it replays
 // from its beginning, where a real provider would ask the host for the records after `from.after`.
-type SampleFeed { records: List<Record>, head: Position = 9 }
+type SampleFeed { records: List<Record>, head: Position = 12 }
 
 SampleFeed is Feed {
   fn read(self, _host: Host, from: Bookmark) -> Feed.read {
@@ -69,6 +73,7 @@ SampleFeed is Feed {
 }
 
 // The second batch is out of order. It moves Ann twice, deletes Bo, and adds Cy just to delete her.
+// The third changes Ann's tier and last login, which makes no version.
 fn sample_log() -> List<Record> {
   new_year = Moment.from_seconds(1_798_761_600)
   [
@@ -81,6 +86,9 @@ fn sample_log() -> List<Record> {
     event(7, 2, "cy", :delete, []),
     event(6, 2, "cy", :insert, [("city", "Pune")]),
     event(8, 2, "bo", :delete, []),
+    event(10, 3, "ann", :update, [("tier", "basic")]),
+    event(11, 3, "ann", :update, [("last_login", "2027-01-06")]),
+    :commit(Commit { position: 12, batch: 3, previous: 9, event_count: 2, time: new_year + 120h }),
   ]
 }
 
