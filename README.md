@@ -1,17 +1,20 @@
 # versions
-A Stet package that turns a change-capture feed into dimension versions. For each key that a batch changes, it closes the open version and opens the next, or marks it as deleted. It skips events that it has already applied, and collapses a batch's changes to one key into one net version.
+A Stet package that turns a change-capture feed into dimension versions. For each key that a batch changes, it closes the open version and opens the next, or marks it as deleted. It skips events that it has already applied, and collapses a batch's changes to one key into one net version. A policy chooses which columns make a version.
 
 ## Using it
 Add it with `stet add PATH/TO/THIS/FOLDER acme/versions`. It needs no grants.
 
 ```stet
-import acme/versions { History, Loader, Version }
+import acme/versions { History, Loader, Policy, Version }
 import acme/versions/feed { Feed, Position }
+
+// A new email is written in place, logins are left out, and any other change makes a version.
+const policy = Policy { columns: Map.of_pairs([("email", :overwritten), ("last_login", :ignored)]) }
 
 // Takes your table as it was saved, and returns the rows to write and the position to save with
 // them. For a new table, pass 0 and no rows.
 fn refresh(saved_position: Position, saved_rows: [Version]) -> (List<Version>, Position) {
-  var loader = Loader.resume(History.restore(saved_position, saved_rows))
+  var loader = Loader.resume(History.restore(saved_position, saved_rows), policy)
   match loader.catch_up(from => Feed.read("log.example.com", from)) {
     :caught_up => {}
     :stalled => Log.line("the feed stopped early, so the rest waits for the next run")
@@ -22,27 +25,42 @@ fn refresh(saved_position: Position, saved_rows: [Version]) -> (List<Version>, P
 }
 ```
 
-Write the rows and the position **in one transaction**, replacing any row that has the same `key` and `start.position`. If two runs can overlap, have that transaction check that the saved position is still the one that its run began with, or the slower run could reopen a closed version.
+Write the rows and the position **in one transaction**, replacing any row that has the same `key` and `start.position`. If two runs can overlap, have that transaction check that the saved position is still the one that its run began with, or the slower run could reopen a closed version or undo an overwrite.
 
 If `catch_up` fails, this example saves nothing, and the next run reads it all again. To keep the batches before the failure, catch it and save as usual. A loader that keeps running can call `catch_up` again, with no need to restore, and goes on where its last page ended. After a restart or a refusal, reading begins at the last applied commit.
 
 | Call | What it does |
 |-|-|
-| `Loader()`, `Loader.resume(history)` | Starts at the log's beginning, or from a history. |
+| `Loader(policy)`, `Loader.resume(history, policy)` | Starts at the log's beginning, or from a history. With no policy, every column is versioned. |
 | `loader.catch_up(read_from)` | Reads until it has all that the log had at the first read, or a read gets no further. |
 | `loader.receive(record)` | Takes in one record, for a feed that is pushed to you. |
 | `history.current(key)`, `as_of(key, time)`, `versions(key)` | Looks up a key's open version, its version at some time, or all of them. |
-| `history.changed_after(position)` | Lists the versions that were opened or closed since then. With 0, it's the whole table. |
+| `history.changed_after(position)` | Lists the versions that were opened, overwritten or closed since then. With 0, it's the whole table. |
 | `History.restore(position, rows)` | Rebuilds a history. Each key's latest row is enough, even if that one is deleted. |
 
-A `Version` has a `key`, its `columns`, a `start` and an `end`, which is `:open`, `:replaced(stamp)` or `:deleted(stamp)`. A start or a stamp is a commit's position and time, unless the clock has slipped (see below). The history is kept in memory. It knows only the rows that it was restored from and those loaded since, so if you left older ones out, `as_of` gives none for their time and `changed_after(0)` lacks them.
+A `Version` has a `key`, its `columns`, a `start` and an `end`, which is `:open`, `:replaced(stamp)` or `:deleted(stamp)`. A start or a stamp is a commit's position and time, unless the clock has slipped (see below). Its `last_overwrite` is the position of the latest commit that overwrote it, or none. Save that with the rest of the row, and leave it out for a row that was saved without one. The history is kept in memory. It knows only the rows that it was restored from and those loaded since, so if you left older ones out, `as_of` gives none for their time and `changed_after(0)` lacks them.
+
+## Choosing which columns make a version
+A `Policy` gives a kind to each column in `columns`, and `rest` is the kind of all the others, which is `:versioned` unless you set it.
+
+| Kind | What a change to the column does |
+|-|-|
+| `:versioned` | It closes the open version and opens the next. |
+| `:overwritten` | It's written into the open version, in place. That can add or remove the column. |
+| `:ignored` | Nothing, and the column is left out of every new version. |
+
+If a batch deletes a key or changes a versioned column, the closed version keeps all the values that it had before that batch. An overwrite has no time, so it's never refused for its batch's date, and isn't a key's last change for the 300-second rule below. `as_of` gives a version's latest overwritten values even for a time before they were written.
+
+**The policy isn't saved with the table,** so give it to every loader. One that's resumed without it versions every column. You can resume with another policy, which rewrites no row and makes no version by itself:
+- A stored column that's now ignored stays in its version, and is left out of the next.
+- **A column that's no longer ignored is missing or stale until an event sets it,** since the changes that were ignored aren't read again.
 
 ## The feed
 - An `Event` has a log position, a batch id, a key, an operation and columns, whose values are text or null. An insert has the whole row, and an update has just what changed.
 - Each batch also has a `Commit`, with its time, its number of events and the position of the commit before it. A batch is held back until its commit and all of its events have arrived.
 - Batches come in log order. Records may be repeated, or reordered within their batch.
 
-A batch is refused with a `Problem` if its records contradict each other, if it doesn't follow the last one, if another begins before it's whole, if it updates a key that doesn't exist, or if it's dated more than 300 seconds before the last change to a key that it changes. Earlier batches stay applied. To try again, read from `loader.position()`.
+A batch is refused with a `Problem` if its records contradict each other, if it doesn't follow the last one, if another begins before it's whole, if it updates a key that doesn't exist, or if it's dated more than 300 seconds before the last change to a key for which it opens or closes a version. Earlier batches stay applied. To try again, read from `loader.position()`.
 
 The log's clock may slip back a little. If a batch is dated before a key's last change by 300 seconds or less, that key's change takes the time of its last change, and the batch's other keys take the commit's time. A date far in the future is accepted, and then all loading stops at the next change to one of its keys, until the saved rows are corrected.
 
@@ -83,17 +101,19 @@ test "half a batch is never saved" with feed {
 There's also `delete(key)`. Inside `simulate`, the fake is sometimes unavailable too.
 
 ## What's proved
-These hold for any records, rows and answers from the feed, whenever the call returns or fails. They say nothing of a call that runs out of memory. Those about several calls are in [proved.stet](proved.stet).
+These hold for any policy, records, rows and answers from the feed, whenever the call returns or fails. They say nothing of a call that runs out of memory. Those about several calls are in [proved.stet](proved.stet).
 
 **Loading**
 - A record at or below the last applied position changes nothing. After records have been accepted, replaying any prefix of them changes nothing, even in the middle of a batch.
 - A key has at most one open version, and no two of its versions are valid at the same time. That holds for a restored history too.
-- A batch gives a key at most one new version. The key's row is then what applying that batch's events in log order gives, column by column. If that's the row that it had, its versions are untouched.
+- A batch gives a key at most one new version. Each column of the key's row that isn't ignored is then what applying that batch's events in log order gives.
+- Versions open and close just when the key appears or disappears, or a versioned column differs, and a new one has no ignored column and no last overwrite. Otherwise, if an overwritten column differs, just those columns of the open version change, and it records the commit's position. Otherwise the key's versions are untouched.
+- Overwritten and ignored columns never open or close a version. Batch after batch, a key's starts, ends and versioned values are those that the same batches give with no policy and those columns taken out, and the same ones are sound.
 - The history changes only by a whole batch of records that were received. It has as many events as its commit says, all with the commit's batch id and within its positions, and follows the last one applied. A refusal leaves the history as it was, and nothing held.
-- A whole batch is applied if it's sound, and never otherwise. It's sound if it follows the last one, updates no missing key, and isn't dated more than 300 seconds before the last change to a key that it changes. Its records may come in any order, repeated, and among old ones, as long as no other new record comes among them.
+- A whole batch is applied if it's sound, and never otherwise. It's sound if it follows the last one, updates no missing key, and isn't dated more than 300 seconds before the last change to a key for which it opens or closes a version. Its records may come in any order, repeated, and among old ones, as long as no other new record comes among them.
 - A loader never goes on waiting for a batch that it has been sent in full. Sound or not, and whatever else is sent, it gets past that batch or refuses a record.
-- A closed version never changes, and an open one is only closed, at its batch's commit.
-- A change takes its commit's position, and the later of the commit's time and that of the key's last change. It's never dated more than 300 seconds after its commit.
+- A closed version never changes. An open one is only closed, at its batch's commit, or has its overwritten columns changed.
+- A start or an end takes its commit's position, and the later of the commit's time and that of the key's last start or end. It's never dated more than 300 seconds after its commit.
 
 **Catching up,** as `loader.catch_up(from => Feed.read(host, from))`, whatever the reads answer
 - The position never goes back and the past is kept, even if the call fails.
@@ -105,17 +125,18 @@ These hold for any records, rows and answers from the feed, whenever the call re
 
 **Looking up, saving and restoring**
 - `current` and `as_of` give the key's version that's open, or valid at that time, and none if there isn't one. From the start of a key's oldest version in the history, `as_of` finds the key unless it was deleted.
-- `changed_after` lists just the versions that were opened or closed since then, each once. With 0, that's all of them.
+- `changed_after` lists just the versions that were opened, overwritten or closed since then, each once. With 0, that's all of them.
 - No two versions have the same key and start position. If a table had just a history's rows, then writing the changes since that position gives it just the new history's rows.
-- A restored history has the position and just the rows that it was given, each under its own key. A history's whole table is always accepted, in any order, and gives back the same versions.
+- A restored history has the position and just the rows that it was given, each under its own key. No last overwrite in it is above that position, or outside its version's start and end. A history's whole table is always accepted, in any order, and gives back the same versions.
 
 The proofs stop at the package's edge. They don't cover your provider, whether a page's `head` and a commit's count are true, or your writing of the rows and the position in one transaction.
 
 ## What's only tested
 - That each key's latest row is enough to restore from and go on loading.
+- That a whole run of saves, restarts and replays under one policy leaves the same table as an unbroken one. Saving, restoring and replaying are each proved, as above.
 - Which `Problem`, `ReadError` or `RestoreError` a refusal gives, and its message.
 - That where the pages end doesn't change the history, and that a later call goes on from the last page's cursor.
-- The fake feed, and that `catch_up` gets all the way through a feed with its faults. A loader that faces replays, reordering, short pages, a slipping clock, stops and restarts is compared with a model that takes snapshots of the source table.
-- Speed. A script loads a million events, in one batch, in many, and from pages of one record, in a few seconds each.
+- The fake feed, and that `catch_up` gets all the way through a feed with its faults. A loader that faces replays, reordering, short pages, a slipping clock, stops and restarts is compared with a model that takes snapshots of the source table, with no policy and with drawn ones. So is one whose policy changes at each restart.
+- Speed. A script loads a million events, in one batch, in many, and from pages of one record, in a few seconds each. Another loads 100,000 customers and 500,000 updates, with a policy and without, in about a second each.
 
 That a record's position is above 0, and a commit's is above its `previous`, is checked at run time when the record is built.
