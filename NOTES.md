@@ -1,7 +1,7 @@
 # Notes
 
 ## Open questions
-There are none.
+- Should `forget` drop a version whose end hasn't been saved? The ticket says that only a version's end counts, but all its cases save first. Dropping one would take it out of the rows to save, so the table would lack it or keep it open for good, against rules 2 and 6. So the call also takes the saved position, and such a version stays until it's been saved and the loader is asked again.
 
 ## Rules that must always hold
 1. No event is applied twice. One at or below the last applied position is skipped, so replaying any prefix of the feed changes nothing.
@@ -15,6 +15,8 @@ There are none.
 9. Where the pages end never changes the history that a feed gives. One call of `catch_up` loads a sound batch of any size, says `:stalled` only after a read that got no further, and always ends.
 10. `:caught_up` is never the answer for a log that's behind the table. If the first page's head is below the position, the answer is `:behind`, and nothing is taken in.
 11. Under one policy, overwritten and ignored columns never open or close a version. A key's starts, ends and versioned values are just those that the same feed gives with those columns taken out.
+12. Forgetting leaves every key's current version, and every lookup for a time at or after the cutoff, just as it was. The versions that stay are unchanged.
+13. Forgetting never changes the saved table. The rows to save, the batches that are refused and the dates of later changes are those of a loader that never forgot.
 
 ## Other rules
 - Each batch has a commit record, which gives its number of events, its time and the position of the commit before it. That's how a reader knows that the batch is whole.
@@ -42,4 +44,8 @@ There are none.
 - It refuses a row whose last overwrite is above the saved position with `ahead_of_position`, and one whose last overwrite isn't strictly after its start and before any end with `broken_sequence`.
 - No row is at position 0. To seed a table, stamp a snapshot's rows with the commit that it was taken at, or feed them in as a first batch.
 - A history doesn't know that it was restored from only some rows. If a key's oldest rows, or some that came after a delete, were left out, `as_of` gives none for their time.
+- `forget` drops the versions that were replaced or deleted at or before its cutoff, by a commit at or below the saved position that it's given, and says how many. Any cutoff is allowed, and neither is remembered. The saved position is trusted.
+- A loader may forget in the middle of a batch. It keeps its position, its policy, its held records and its cursor.
+- A forgotten version is in no lookup and no `changed_after`, even with 0.
+- If all of a deleted key's versions are forgotten, the loader still keeps the key and the time of the delete, as its last change. No row holds that, so a restart takes its rows from the table, and not from a history that has forgotten some.
 - The fake sends the rest of a batch in the order that its reader began with, even after `reorder` or `heal`.
