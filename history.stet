@@ -98,7 +98,7 @@ pub fn History.current(self, key: Str) -> read Version? {
 }
 
 // The version that a key had at this time, or none if it didn't exist then, or if that version was
-// left out of a restore.
+// forgotten or left out of a restore.
 pub fn History.as_of(self, key: Str, time: Moment) -> read Version? {
   claim if result is some(found) { found.is_valid_at(time) and @has(found) and found.key == key }
   claim every version in @versions(key) {
@@ -132,6 +132,13 @@ pub fn History.changed_after(self, position: Position) -> List<Version> {
   }
 
   rows
+}
+
+// Drops the versions whose end is saved and no later than the cutoff, and returns how many.
+internal fn History.forget(edit self, cutoff: Moment, saved_position: Position) -> Int {
+  var count = 0
+  for _, edit timeline in @timelines { count += timeline.forget(cutoff, saved_position) }
+  count
 }
 
 // Applies the batch that follows the last one, either whole or not at all.

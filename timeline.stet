@@ -8,7 +8,13 @@ import ./version { Stamp, Version }
 const max_clock_slip = 300s
 
 // The versions are oldest first.
-pub type Timeline { pub readonly versions: List<Version> = [] }
+pub type Timeline {
+  pub readonly versions: List<Version> = [],
+  // When the key was deleted, if all of its versions have been forgotten. They're still in the
+  // saved table, so the next one mustn't start before this.
+  pub readonly forgotten_end: Moment? = none,
+}
+  claim @forgotten_end is none or @versions.is_empty()
   claim are_in_sequence(@versions)
   claim every at, version in @versions {
     if version.end is :replaced(end) { @versions.get(at + 1)?.start == end }
@@ -66,8 +72,12 @@ pub fn Timeline.is_within(self, position: Position) -> Bool {
 
 // Whether this commit comes after the last write, and isn't dated too long before the last change.
 pub fn Timeline.can_change_at(self, commit: Stamp) -> Bool {
-  last = @versions.last() else return true
-  last.last_write() < commit.position and last.last_change().time - commit.time <= max_clock_slip
+  (@versions.last() is not some(last) or last.last_write() < commit.position)
+    and (@last_change_time() is not some(time) or time - commit.time <= max_clock_slip)
+}
+
+fn Timeline.last_change_time(self) -> Moment? {
+  @versions.last()?.last_change().time else @forgotten_end
 }
 
 // Closes the open version, if there is one, and opens one for the new row. No row means a delete.
@@ -77,13 +87,16 @@ pub fn Timeline.change(edit self, key: Str, take row: Columns?, commit: Stamp) {
   claim identical(open_row(@versions), old row)
 
   // If the clock has slipped back, the commit's own time would make the versions overlap.
-  last_time = @versions.last()?.last_change().time else commit.time
+  last_time = @last_change_time() else commit.time
   stamp = Stamp { ..commit, time: max(commit.time, last_time) }
   if edit @versions.last() is some(last) and last.end is :open {
     last.end = if row is none { :deleted(stamp) } else { :replaced(stamp) }
   }
 
-  if take row is some(columns) { @versions.push(Version { key, columns, start: stamp }) }
+  if take row is some(columns) {
+    @versions.push(Version { key, columns, start: stamp })
+    @forgotten_end = none
+  }
 }
 
 // Gives the open version a new row, in place.
@@ -97,6 +110,16 @@ pub fn Timeline.overwrite(edit self, take row: Columns, position: Position) {
   edit open = @versions[@versions.size - 1]
   open.columns = row
   open.last_overwrite = position
+}
+
+// Drops the versions whose end is saved and no later than the cutoff, and returns how many.
+pub fn Timeline.forget(edit self, cutoff: Moment, saved_position: Position) -> Size {
+  count = @versions.partition_point(version => version.can_be_forgotten(cutoff, saved_position))
+  if count == 0 { return 0 }
+  if count == @versions.size { @forgotten_end = @last_change_time() }
+  @versions.remove_range(0, count)
+  @versions.shrink_to_fit()
+  count
 }
 
 // Each version ends at a later commit than it starts at, and has ended by the time that any later

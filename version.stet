@@ -55,6 +55,11 @@ internal fn Version.last_write(self) -> Position {
   @closed()?.position else @last_overwrite else @start.position
 }
 
+// Whether it ended at or before the cutoff, and a table saved at this position has that end.
+internal fn Version.can_be_forgotten(self, cutoff: Moment, saved_position: Position) -> Bool {
+  @closed() is some(end) and end.time <= cutoff and end.position <= saved_position
+}
+
 // Whether its start, any overwrite and any end are at different commits, and in that order.
 internal fn Version.is_in_order(self) -> Bool {
   (@last_overwrite is not some(overwrite) or @start.position < overwrite)

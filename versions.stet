@@ -267,6 +267,14 @@ pub fn Loader.catch_up(edit self, read_from: fn(Bookmark) -> Feed.read) -> Progr
   }
 }
 
+// Drops from memory the versions that ended at or before the cutoff, and returns how many. Pass the
+// position that your table was last saved at. A version that was closed after that stays, since
+// it's still among the rows to save. It looks at every key, so call it once for each save, and not
+// for each record.
+pub fn Loader.forget(edit self, cutoff: Moment, saved_position: Position) -> ignorable Int {
+  @history.forget(cutoff, saved_position)
+}
+
 fn Loader.receive_all(edit self, take records: List<Record>) fails Problem {
   claim @history.continues(old @history, @policy)
   claim fails == Loader.receive failed _
