@@ -44,6 +44,17 @@ type Slip = Int where 0 <= it <= 300
 type SmallLimit = Int where 1 <= it <= 5
 type Sequel = carry_on | save | restart
 
+type Cutoff = now | slipped(Slip) | yesterday | far_ahead
+
+fn Cutoff.time(self, today: Int, now: Moment) -> Moment {
+  match self {
+    :now => now
+    :slipped(slip) => day(today) - 1s * slip
+    :yesterday => day(today - 1)
+    :far_ahead => day(1_000_000)
+  }
+}
+
 data ModelRow {
   key: Text,
   columns: Columns,
@@ -53,8 +64,13 @@ data ModelRow {
   last_overwrite: Int?,
 }
 
-// The source table, and its history after each batch.
-data Model { kinds: Kinds, source: Map<Text, Columns> = Map(), tables: List<List<ModelRow>> = [[]] }
+// The source table, and its history after each batch. A row has the same index in each history.
+data Model {
+  kinds: Kinds,
+  source: Map<Text, Columns> = Map(),
+  tables: List<List<ModelRow>> = [[]],
+  forgotten: Set<Int> = Set(),  // The rows that the running loader has dropped.
+}
 
 // Makes the edits in the source, and returns the changes that a database would log for them.
 fn Model.edit_source(edit self, edits: [Edit]) -> List<Change> {
@@ -127,6 +143,25 @@ fn Model.change_policy(edit self, kinds: Kinds) {
   }
 }
 
+// Forgets the rows of the saved table that ended by the cutoff, and returns how many that adds.
+fn Model.forget(edit self, cutoff: Moment, saved_batches: Int) -> Int {
+  before = @forgotten.size
+  for index, row in @tables[saved_batches] {
+    if row.to is some(end) and end <= cutoff { @forgotten.add(index) }
+  }
+
+  @forgotten.size - before
+}
+
+fn Model.in_memory(self, batches: Int) -> List<ModelRow> {
+  var rows = List<ModelRow>()
+  for index, row in @tables[batches] {
+    if not @forgotten.has(index) { rows.push(row) }
+  }
+
+  rows
+}
+
 fn expect_rows(actual: [Version], expected: [ModelRow]) {
   rows = actual.map(version => ModelRow {
     key: version.key,
@@ -158,14 +193,15 @@ fn Warehouse.refresh(edit self, policy: Policy) {
   @save(loader.history)
 }
 
-fn compare_with_model(kinds: Kinds, rounds: [Round]) {
+// A round that has a cutoff ends by forgetting, whether or not it saved.
+fn compare_with_model(kinds: Kinds, rounds: [Round], cutoffs: [Cutoff] = []) {
   policy = kinds.policy()
   var model = Model { kinds }
   var loader = Loader(policy)
   var warehouse = Warehouse {}
   var nightly = Warehouse {}
   var ends: List<Int> = [0], today = 0
-  for round in rounds {
+  for number, round in rounds {
     if round.is_next_day { today += 1 }
     now = day(today) - 1s * round.slip
     for edits in round.batches {
@@ -187,7 +223,7 @@ fn compare_with_model(kinds: Kinds, rounds: [Round]) {
     progress = loader.catch_up(from => Feed.read("log.example.com", from))
     expect (progress is :caught_up) == (whole_batches == ends.size - 1)
     expect loader.position() == ends[whole_batches]
-    expect_rows(loader.history.changed_after(0), model.tables[whole_batches])
+    expect_rows(loader.history.changed_after(0), model.in_memory(whole_batches))
 
     nightly.refresh(policy)
     expect nightly.position == ends[whole_batches]
@@ -199,8 +235,15 @@ fn compare_with_model(kinds: Kinds, rounds: [Round]) {
         warehouse.save(loader.history)
         expect_rows(warehouse.rows.values(), model.tables[whole_batches])
       }
-      :restart =>
+      :restart => {
         loader = Loader.resume(History.restore(warehouse.position, warehouse.rows.values()), policy)
+        model.forgotten = Set()
+      }
+    }
+
+    if cutoffs.get(number)?.time(today, now) is some(cutoff) {
+      saved_batches = ends.find(warehouse.position) else panic("a save is at a batch's end")
+      expect loader.forget(cutoff, warehouse.position) == model.forget(cutoff, saved_batches)
     }
   }
 }
@@ -214,6 +257,13 @@ test "under any one policy, faults and restarts lose no overwrite" (
   rounds: List<Round>,
 ) {
   compare_with_model(kinds, rounds)
+}
+
+test "forgetting drops what the model does, and never changes the saved table" (
+  kinds: Kinds,
+  rounds: List<(Round, Cutoff)>,
+) {
+  compare_with_model(kinds, rounds.map(pair => pair.0), rounds.map(pair => pair.1))
 }
 
 test "the policy may change at any restart" (runs: List<(Kinds, List<List<Edit>>)>) {
