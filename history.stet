@@ -47,7 +47,9 @@ pub fn History.new() -> History { History {} }
 pub fn History.restore(position: Position, rows: [Version]) -> History fails RestoreError {
   claim if succeeds { result.position == position }
   claim if succeeds {
-    every key: Text { is_permutation(result.versions(key), rows_of(rows, key)) }
+    every key: Text {
+      is_permutation(result.versions(key), rows_of(rows, key)) and result.forgotten_end(key) is none
+    }
   }
 
   claim every original: History {
@@ -58,7 +60,7 @@ pub fn History.restore(position: Position, rows: [Version]) -> History fails Res
   for key, saved in take rows.group_by(row => row.key) {
     // Each timeline has just its key's rows. The prover can find this itself, but only slowly.
     invariant every other, timeline in timelines {
-      is_permutation(timeline.versions, rows_of(rows, other))
+      is_permutation(timeline.versions, rows_of(rows, other)) and timeline.forgotten_end is none
     }
 
     invariant every original: History {
@@ -156,7 +158,7 @@ internal fn History.apply(edit self, batch: Batch, policy: Policy) fails Problem
   for key, write in writes {
     invariant every other: Text {
       if writes.has(other) and not _rest.has(other) {
-        is_written(writes[other], (old self).versions(other), @versions(other), other, stamp)
+        @is_written(old self, writes[other], other, stamp)
       } else {
         identical(@timelines.get(other), (old @timelines).get(other))
       }
@@ -218,15 +220,18 @@ internal spec fn History.suits(self, batch: Batch, policy: Policy) -> Bool {
 }
 
 // No event updates a missing row. If a version opens or closes, the batch isn't dated more than 300
-// seconds before the key's last change.
+// seconds before the key's last change, forgotten or not.
 internal spec fn History.suits_key(self, batch: Batch, policy: Policy, key: Text) -> Bool {
   row = open_row(@versions(key))
   events = events_of(batch, key)
   not updates_missing_row(row is not none, events)
-    and (not policy.opens_or_closes(row, events) or every version in @versions(key) {
-      version.start.time - batch.commit.time <= 300s
-        and (version.closed() is not some(end) or end.time - batch.commit.time <= 300s)
-    })
+    and if policy.opens_or_closes(row, events) {
+      (@forgotten_end(key) is not some(deleted) or deleted - batch.commit.time <= 300s)
+        and every version in @versions(key) {
+          version.start.time - batch.commit.time <= 300s
+            and (version.closed() is not some(end) or end.time - batch.commit.time <= 300s)
+        }
+    }
 }
 
 // Whether this is the key's right entry in `planned_writes`, which has none if it's untouched.
@@ -237,9 +242,12 @@ spec fn History.is_planned(self, batch: Batch, policy: Policy, entry: Write?, ke
     and if entry is some(:change(_)) { @can_change_at(key, batch.stamp()) }
 }
 
-spec fn is_written(write: Write, was: [Version], now: [Version], key: Text, stamp: Stamp) -> Bool {
-  match write {
-    :change(row) => is_one_change(was, now, key, stamp) and identical(open_row(now), row)
+spec fn History.is_written(self, before: History, write: Write, key: Text, stamp: Stamp) -> Bool {
+  was = before.versions(key)
+  now = @versions(key)
+  @keeps_forgotten_end(before, key) and match write {
+    :change(row) => is_one_change(was, before.forgotten_end(key), now, key, stamp)
+      and identical(open_row(now), row)
     :overwrite(row) =>
       is_one_overwrite(was, now, stamp.position) and identical(open_row(now), some(row))
   }
@@ -252,16 +260,27 @@ internal spec fn History.is_next(self, before: History, batch: Batch, policy: Po
     was = before.versions(key)
     now = @versions(key)
     events = events_of(batch, key)
-    if policy.opens_or_closes(open_row(was), events) {
-      is_one_change(was, now, key, stamp)
-        and policy.is_new_row(open_row(was), events, open_row(now))
-    } else if policy.changes_any(:overwritten, open_row(was), events) {
-      is_one_overwrite(was, now, stamp.position)
-        and policy.is_overwritten_row(open_row(was), events, open_row(now))
-    } else {
-      identical(now, was)
-    }
+    @keeps_forgotten_end(before, key)
+      and if policy.opens_or_closes(open_row(was), events) {
+        is_one_change(was, before.forgotten_end(key), now, key, stamp)
+          and policy.is_new_row(open_row(was), events, open_row(now))
+      } else if policy.changes_any(:overwritten, open_row(was), events) {
+        is_one_overwrite(was, now, stamp.position)
+          and policy.is_overwritten_row(open_row(was), events, open_row(now))
+      } else {
+        identical(now, was)
+      }
   }
+}
+
+// When the key was deleted, if all of its versions have been forgotten.
+internal spec fn History.forgotten_end(self, key: Text) -> Moment? {
+  @timelines.get(key)?.forgotten_end
+}
+
+// The time of a forgotten delete is kept until the key has a version again.
+spec fn History.keeps_forgotten_end(self, before: History, key: Text) -> Bool {
+  @forgotten_end(key) == if @versions(key).is_empty() { before.forgotten_end(key) } else { none }
 }
 
 // Whether this history goes on from an earlier one, without going back or rewriting its past.
@@ -276,7 +295,7 @@ internal spec fn History.is_saved_as(self, position: Position, rows: [Version]) 
   position == @position and every key: Text { is_permutation(@versions(key), rows_of(rows, key)) }
 }
 
-// Only the order of the keys may differ.
+// Only the order of the keys may differ, and the times of forgotten deletes, which no row holds.
 internal spec fn History.is_same_as(self, other: History) -> Bool {
   @position == other.position and every key: Text { identical(@versions(key), other.versions(key)) }
 }

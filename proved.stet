@@ -195,6 +195,7 @@ pub proof fn only_versioned_columns_make_versions(
   require before.position == plain_before.position, batch.commit == plain_batch.commit
   require every key: Text {
     policy.strips_versions(before.versions(key), plain_before.versions(key))
+      and before.forgotten_end(key) == plain_before.forgotten_end(key)
   }
 
   require policy.strips_events(batch.events, plain_batch.events)
@@ -203,6 +204,7 @@ pub proof fn only_versioned_columns_make_versions(
       and plain_after.is_next(plain_before, plain_batch, Policy {}) {
     every key: Text {
       policy.strips_versions(after.versions(key), plain_after.versions(key))
+        and after.forgotten_end(key) == plain_after.forgotten_end(key)
     }
   }
 
@@ -211,6 +213,7 @@ pub proof fn only_versioned_columns_make_versions(
       and if after.is_next(before, batch, policy)
           and plain_after.is_next(plain_before, plain_batch, Policy {}) {
             policy.strips_versions(after.versions(key), plain_after.versions(key))
+              and after.forgotten_end(key) == plain_after.forgotten_end(key)
           }
   } by {
     a_stripped_key_acts_alike(policy, before, batch, plain_before, plain_batch, key)
@@ -258,7 +261,7 @@ pub proof fn no_policy_versions_every_column(
   claim if open_row(now) == open_row(was) {
     identical(now, was)
   } else {
-    is_one_change(was, now, key, batch.stamp())
+    is_one_change(was, before.forgotten_end(key), now, key, batch.stamp())
   }
 }
 

@@ -25,7 +25,10 @@ pub fn Timeline.new() -> Timeline { Timeline {} }
 // Rebuilds a timeline from saved versions, or returns none if they're out of sequence or one lacks
 // its replacement. The oldest versions may be left out.
 pub fn Timeline.restore(take saved: List<Version>) -> Timeline? {
-  claim if result is some(timeline) { is_permutation(timeline.versions, old saved) }
+  claim if result is some(timeline) {
+    is_permutation(timeline.versions, old saved) and timeline.forgotten_end is none
+  }
+
   claim every original: Timeline {
     if is_permutation(original.versions, old saved) {
       result is some(timeline) and identical(timeline.versions, original.versions)
@@ -83,7 +86,8 @@ fn Timeline.last_change_time(self) -> Moment? {
 // Closes the open version, if there is one, and opens one for the new row. No row means a delete.
 pub fn Timeline.change(edit self, key: Str, take row: Columns?, commit: Stamp) {
   proved require @can_change_at(commit)
-  claim is_one_change(old @versions, @versions, key, commit)
+  claim is_one_change(old @versions, old @forgotten_end, @versions, key, commit)
+  claim if @versions.is_empty() { @forgotten_end == old @forgotten_end }
   claim identical(open_row(@versions), old row)
 
   // If the clock has slipped back, the commit's own time would make the versions overlap.
@@ -169,22 +173,36 @@ spec fn is_overwrite_of(was: Version, now: Version, policy: Policy) -> Bool {
   }
 }
 
-// A change takes its commit's time, unless that's before the key's last change, whose time it then
-// takes.
-spec fn time_of_change(before: [Version], commit_time: Moment) -> Moment {
-  last = before.last() else return commit_time
-  last_time = match last.end {
+// The time of a key's latest start or end, even if that version has been forgotten.
+pub spec fn time_of_last_change(versions: [Version], forgotten_end: Moment?) -> Moment? {
+  last = versions.last() else return forgotten_end
+  match last.end {
     :open => last.start.time
     :replaced(end) | :deleted(end) => end.time
   }
+}
 
+// A change takes its commit's time, unless that's before the key's last change, whose time it then
+// takes.
+spec fn time_of_change(before: [Version], forgotten_end: Moment?, commit_time: Moment) -> Moment {
+  last_time = time_of_last_change(before, forgotten_end) else return commit_time
   if commit_time < last_time { last_time } else { commit_time }
 }
 
 // The open version was closed by this commit, as deleted unless another follows it. The closed ones
 // are as they were, and there's at most one new one, which is open and starts at the same stamp.
-pub spec fn is_one_change(before: [Version], after: [Version], key: Str, commit: Stamp) -> Bool {
-  stamp = Stamp { position: commit.position, time: time_of_change(before, commit.time) }
+pub spec fn is_one_change(
+  before: [Version],
+  forgotten_end: Moment?,
+  after: [Version],
+  key: Str,
+  commit: Stamp,
+) -> Bool {
+  stamp = Stamp {
+    position: commit.position,
+    time: time_of_change(before, forgotten_end, commit.time),
+  }
+
   has_new = after.size == before.size + 1
   (after.size == before.size or has_new)
     and (every at, version in before {

@@ -61,7 +61,9 @@ pub ReadError is Shown {
 pub fn Loader.new(take column_policy: Policy = Policy {}) -> Loader {
   claim result.position() == 0 and result.holds_nothing()
   claim identical(result.policy, old column_policy)
-  claim every key: Text { result.history.versions(key).is_empty() }
+  claim every key: Text {
+    result.history.versions(key).is_empty() and result.history.forgotten_end(key) is none
+  }
 
   Loader { history: History(), policy: column_policy }
 }

@@ -43,6 +43,7 @@ internal proof fn a_stripped_key_acts_alike(
   spec plain_events = events_of(plain_batch, key)
 
   require policy.strips_versions(before.versions(key), plain_before.versions(key))
+  require before.forgotten_end(key) == plain_before.forgotten_end(key)
   require batch.commit == plain_batch.commit, policy.strips_events(batch.events, plain_batch.events)
 
   claim before.suits_key(batch, policy, key) == plain_before.suits_key(plain_batch, Policy {}, key)
@@ -51,6 +52,7 @@ internal proof fn a_stripped_key_acts_alike(
       if after.is_next(before, batch, policy)
           and plain_after.is_next(plain_before, plain_batch, Policy {}) {
         policy.strips_versions(after.versions(key), plain_after.versions(key))
+          and after.forgotten_end(key) == plain_after.forgotten_end(key)
       }
     }
   }
