@@ -7,7 +7,10 @@ import ./feed { Columns, Event, Position, Record }
 import ./net_change { act_alike, equal_events_act_alike, net_row, updates_missing_row }
 import ./policy { Policy, Write, stripped_events_act_alike, stripped_events_of }
 import ./problem { Problem }
-import ./timeline { Timeline, is_one_change, is_one_overwrite, keeps_the_past, open_row }
+import ./timeline {
+  Timeline, is_forgetting, is_one_change, is_one_overwrite, keeps_the_past, open_row,
+  time_of_last_change,
+}
 import ./version { Stamp, Version }
 
 pub type History {
@@ -138,6 +141,9 @@ pub fn History.changed_after(self, position: Position) -> List<Version> {
 
 // Drops the versions whose end is saved and no later than the cutoff, and returns how many.
 internal fn History.forget(edit self, cutoff: Moment, saved_position: Position) -> Int {
+  claim @has_forgotten(old self, cutoff, saved_position)
+  claim result == (old self).version_count() - @version_count()
+
   var count = 0
   for _, edit timeline in @timelines { count += timeline.forget(cutoff, saved_position) }
   count
@@ -271,6 +277,27 @@ internal spec fn History.is_next(self, before: History, batch: Batch, policy: Po
         identical(now, was)
       }
   }
+}
+
+// Whether this history is what forgetting makes of the one before it.
+internal spec fn History.has_forgotten(
+  self,
+  before: History,
+  cutoff: Moment,
+  saved_position: Position,
+) -> Bool {
+  @position == before.position and every key: Text {
+    is_forgetting(before.versions(key), @versions(key), cutoff, saved_position)
+      and @last_change_time(key) == before.last_change_time(key)
+  }
+}
+
+internal spec fn History.version_count(self) -> Int {
+  @timelines.values().sum(timeline => timeline.versions.size)
+}
+
+spec fn History.last_change_time(self, key: Text) -> Moment? {
+  time_of_last_change(@versions(key), @forgotten_end(key))
 }
 
 // When the key was deleted, if all of its versions have been forgotten.

@@ -333,3 +333,23 @@ pub proof fn saving_the_changes_is_enough(
     }
   }
 }
+
+// Forgetting changes no key's current version, and no lookup for a time at or after the cutoff. An
+// earlier lookup finds what it did, or nothing if that version is gone.
+pub proof fn forgetting_keeps_recent_lookups(
+  before: History,
+  cutoff: Moment,
+  saved_position: Position,
+  after: History,
+  key: Text,
+  time: Moment,
+) {
+  require after.has_forgotten(before, cutoff, saved_position)
+  claim identical(after.current(key), before.current(key))
+  claim if time >= cutoff { identical(after.as_of(key, time), before.as_of(key, time)) }
+  claim if before.as_of(key, time) is some(found) and after.has(found) {
+    identical(after.as_of(key, time), some(found))
+  } else {
+    after.as_of(key, time) is none
+  }
+}

@@ -118,6 +118,11 @@ pub fn Timeline.overwrite(edit self, take row: Columns, position: Position) {
 
 // Drops the versions whose end is saved and no later than the cutoff, and returns how many.
 pub fn Timeline.forget(edit self, cutoff: Moment, saved_position: Position) -> Size {
+  claim is_forgetting(old @versions, @versions, cutoff, saved_position)
+  claim result == (old @versions).size - @versions.size
+  claim time_of_last_change(@versions, @forgotten_end)
+    == time_of_last_change(old @versions, old @forgotten_end)
+
   count = @versions.partition_point(version => version.can_be_forgotten(cutoff, saved_position))
   if count == 0 { return 0 }
   if count == @versions.size { @forgotten_end = @last_change_time() }
@@ -222,6 +227,19 @@ pub spec fn is_one_change(
         and version.end is :open
         and version.last_overwrite is none
     }
+}
+
+// Just the versions that can be forgotten are gone, which are the oldest. The rest are unchanged.
+pub spec fn is_forgetting(
+  before: [Version],
+  after: [Version],
+  cutoff: Moment,
+  saved_position: Position,
+) -> Bool {
+  count = before.size - after.size
+  count >= 0 and identical(after, before[count..]) and every at, version in before {
+    version.can_be_forgotten(cutoff, saved_position) == (at < count)
+  }
 }
 
 // The open version was overwritten by the commit at this position, and only its columns may differ

@@ -57,6 +57,12 @@ internal fn Version.last_write(self) -> Position {
 
 // Whether it ended at or before the cutoff, and a table saved at this position has that end.
 internal fn Version.can_be_forgotten(self, cutoff: Moment, saved_position: Position) -> Bool {
+  // The claims about forgetting call this, so they'd share a slip in it.
+  claim result == match @end {
+    :open => false
+    :replaced(end) | :deleted(end) => end.time <= cutoff and end.position <= saved_position
+  }
+
   @closed() is some(end) and end.time <= cutoff and end.position <= saved_position
 }
 

@@ -274,6 +274,10 @@ pub fn Loader.catch_up(edit self, read_from: fn(Bookmark) -> Feed.read) -> Progr
 // it's still among the rows to save. It looks at every key, so call it once for each save, and not
 // for each record.
 pub fn Loader.forget(edit self, cutoff: Moment, saved_position: Position) -> ignorable Int {
+  claim @history.has_forgotten(old @history, cutoff, saved_position)
+  claim result == (old @history).version_count() - @history.version_count()
+  claim identical(self, Loader { ..old self, history: @history })
+
   @history.forget(cutoff, saved_position)
 }
 
