@@ -4,7 +4,7 @@ part proofs/history
 
 import ./batch { Batch, records_settle_a_batch }
 import ./feed { Columns, Event, Position, Record }
-import ./net_change { act_alike, equal_events_act_alike, net_row, updates_missing_row }
+import ./net_change { act_alike, cell, equal_events_act_alike, net_row, updates_missing_row }
 import ./policy { Policy, Write, stripped_events_act_alike, stripped_events_of }
 import ./problem { Problem }
 import ./timeline {
@@ -290,6 +290,28 @@ internal spec fn History.has_forgotten(
     is_forgetting(before.versions(key), @versions(key), cutoff, saved_position)
       and @last_change_time(key) == before.last_change_time(key)
   }
+}
+
+// Whether this is the whole history, less some old versions whose ends are saved at this position.
+internal spec fn History.is_recent_part_of(self, whole: History, saved_position: Position) -> Bool {
+  @position == whole.position
+    and every key: Text { @has_recent_versions_of(whole, saved_position, key) }
+}
+
+internal spec fn History.has_recent_versions_of(
+  self,
+  whole: History,
+  saved_position: Position,
+  key: Text,
+) -> Bool {
+  all = whole.versions(key)
+  count = all.size - @versions(key).size
+  count >= 0
+    and @versions(key) == all[count..]
+    and @last_change_time(key) == whole.last_change_time(key)
+    and every version in all[..count] {
+      version.closed() is some(end) and end.position <= saved_position
+    }
 }
 
 internal spec fn History.version_count(self) -> Int {

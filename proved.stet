@@ -6,7 +6,10 @@ must terminate
 import net { Host }
 import ./batch { Batch }
 import ./feed { Feed, Page, Position, Record }
-import ./history { a_stripped_key_acts_alike, events_of, rows_of }
+import ./history {
+  a_key_acts_alike_after_forgetting, a_stripped_key_acts_alike, events_of, rows_of,
+  the_changes_are_all_kept,
+}
 import ./net_change { cell, is_net_row, net_cell }
 import ./timeline { is_one_change, open_row }
 import ./versions { History, Loader, Policy, Progress, Version }
@@ -352,4 +355,66 @@ pub proof fn forgetting_keeps_recent_lookups(
   } else {
     after.as_of(key, time) is none
   }
+}
+
+// Forgetting never changes the saved table. This law and the next two compare a loader with one
+// that never forgets. They begin with one history, and however often the first forgets, at saved
+// positions that never go back, it has the recent part of the other's.
+pub proof fn forgetting_leaves_the_recent_part(
+  whole: History,
+  part: History,
+  last_saved: Position,
+  cutoff: Moment,
+  saved_position: Position,
+  after: History,
+) {
+  claim whole.is_recent_part_of(whole, 0)
+  claim if part.is_recent_part_of(whole, last_saved)
+      and last_saved <= saved_position
+      and after.has_forgotten(part, cutoff, saved_position) {
+    after.is_recent_part_of(whole, saved_position)
+  }
+}
+
+// A batch suits both or neither, and then the one still has the recent part of the other. So a new
+// version never overlaps a forgotten one.
+pub proof fn a_batch_acts_alike_after_forgetting(
+  whole: History,
+  part: History,
+  saved_position: Position,
+  batch: Batch,
+  policy: Policy,
+  next_whole: History,
+  next_part: History,
+) {
+  require part.is_recent_part_of(whole, saved_position)
+  claim part.suits(batch, policy) == whole.suits(batch, policy)
+  claim if next_whole.is_next(whole, batch, policy) and next_part.is_next(part, batch, policy) {
+    next_part.is_recent_part_of(next_whole, saved_position)
+  }
+
+  prove every key: Text {
+    part.suits_key(batch, policy, key) == whole.suits_key(batch, policy, key)
+      and if next_whole.is_next(whole, batch, policy) and next_part.is_next(part, batch, policy) {
+        next_part.has_recent_versions_of(next_whole, saved_position, key)
+      }
+  } by {
+    a_key_acts_alike_after_forgetting(
+      whole, part, saved_position, batch, policy, next_whole, next_part, key,
+    )
+  }
+}
+
+// The two have the same rows to save, since that position or any later one.
+pub proof fn no_row_to_save_is_forgotten(
+  whole: History,
+  part: History,
+  saved_position: Position,
+  since: Position,
+  key: Text,
+) {
+  require part.is_recent_part_of(whole, saved_position), saved_position <= since
+  claim rows_of(part.changed_after(since), key) == rows_of(whole.changed_after(since), key)
+
+  the_changes_are_all_kept(whole.versions(key), part.versions(key), since)
 }

@@ -64,3 +64,56 @@ internal proof fn a_stripped_key_acts_alike(
   prove updates_missing_row(row is not none, events)
     == updates_missing_row(plain_row is not none, plain_events)
 }
+
+internal proof fn a_key_acts_alike_after_forgetting(
+  whole: History,
+  part: History,
+  saved_position: Position,
+  batch: Batch,
+  policy: Policy,
+  next_whole: History,
+  next_part: History,
+  key: Text,
+) {
+  spec row = open_row(whole.versions(key))
+  spec part_row = open_row(part.versions(key))
+  spec events = events_of(batch, key)
+
+  require part.has_recent_versions_of(whole, saved_position, key)
+
+  claim part.suits_key(batch, policy, key) == whole.suits_key(batch, policy, key)
+  claim if next_whole.is_next(whole, batch, policy) and next_part.is_next(part, batch, policy) {
+    next_part.has_recent_versions_of(next_whole, saved_position, key)
+  }
+
+  // An open version is never forgotten, so the batch has the same row to work on.
+  prove part_row == row
+  prove every name: Text { cell(part_row, name) == cell(row, name) }
+  prove policy.opens_or_closes(part_row, events) == policy.opens_or_closes(row, events)
+  prove policy.changes_any(:overwritten, part_row, events)
+    == policy.changes_any(:overwritten, row, events)
+
+  if next_whole.is_next(whole, batch, policy) and next_part.is_next(part, batch, policy) {
+    spec all = next_whole.versions(key)
+    spec kept = next_part.versions(key)
+    spec count = whole.versions(key).size - part.versions(key).size
+    prove (open_row(kept) is none) == (open_row(all) is none)
+    prove every name: Text { cell(open_row(kept), name) == cell(open_row(all), name) }
+    prove open_row(kept) == open_row(all)
+    prove kept.size + count == all.size
+    prove every at, version in kept { version == all[count + at] } by {
+      cases policy.opens_or_closes(row, events)
+    }
+  }
+}
+
+internal proof fn the_changes_are_all_kept(all: [Version], kept: [Version], since: Position) {
+  require kept.size <= all.size, kept == all[all.size - kept.size..]
+  require every version in all[..all.size - kept.size] { not version.has_changed_after(since) }
+  claim kept.filter(version => version.has_changed_after(since))
+    == all.filter(version => version.has_changed_after(since))
+
+  if kept.size > 0 {
+    the_changes_are_all_kept(all[..all.size - 1], kept[..kept.size - 1], since)
+  }
+}
