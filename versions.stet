@@ -292,6 +292,7 @@ fn Loader.receive_all(edit self, take records: List<Record>) fails Problem {
   }
 
   for at, record in take records {
+    // The records so far have kept the past, which the lemma below carries over to the next.
     invariant @history.continues(old @history, @policy)
     invariant every other: Record {
       if (old records)[..at].has(other) or (old self).has_seen(other) { @has_seen(other) }
