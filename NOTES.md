@@ -9,7 +9,7 @@
 3. A batch gives a key at most one new version, which equals applying that batch's changes in log order, less any ignored columns. An insert and then a delete leave nothing.
 4. A batch is applied whole or not at all, and none is passed over. The position to save is the last applied commit, so half a batch is never saved.
 5. A closed version never changes. An open one is only closed, or has its overwritten columns changed.
-6. A restart loses nothing and adds nothing. The rows to save are the versions that changed, each once, and restoring them gives the same history back. Under one policy, saving them and restarting, at any points and with any replays, leaves the same table as one unbroken run. No overwrite is lost or undone.
+6. A restart loses nothing and adds nothing. The rows to save are the versions that changed, each once, and restoring them gives the same history back, along with any versions that it had forgotten. Under one policy, saving them and restarting, at any points and with any replays, leaves the same table as one unbroken run. No overwrite is lost or undone.
 7. A sound batch is never refused, however its records are repeated or reordered.
 8. A loader never goes on waiting for a batch that it has been sent in full.
 9. Where the pages end never changes the history that a feed gives. One call of `catch_up` loads a sound batch of any size, says `:stalled` only after a read that got no further, and always ends.

@@ -34,11 +34,39 @@ If `catch_up` fails, this example saves nothing, and the next run reads it all a
 | `Loader(policy)`, `Loader.resume(history, policy)` | Starts at the log's beginning, or from a history. With no policy, every column is versioned. |
 | `loader.catch_up(read_from)` | Reads until it has all that the log had at the first read, or a read gets no further. |
 | `loader.receive(record)` | Takes in one record, for a feed that is pushed to you. |
+| `loader.forget(cutoff, saved_position)` | Drops from memory the saved versions that ended at or before the cutoff, and returns how many. |
 | `history.current(key)`, `as_of(key, time)`, `versions(key)` | Looks up a key's open version, its version at some time, or all of them. |
-| `history.changed_after(position)` | Lists the versions that were opened, overwritten or closed since then. With 0, it's the whole table. |
+| `history.changed_after(position)` | Lists the versions that were opened, overwritten or closed since then. With 0, it's all that the history has. |
 | `History.restore(position, rows)` | Rebuilds a history. Each key's latest row is enough, even if that one is deleted. |
 
-A `Version` has a `key`, its `columns`, a `start` and an `end`, which is `:open`, `:replaced(stamp)` or `:deleted(stamp)`. A start or a stamp is a commit's position and time, unless the clock has slipped (see below). Its `last_overwrite` is the position of the latest commit that overwrote it, or none. Save that with the rest of the row, and leave it out for a row that was saved without one. The history is kept in memory. It knows only the rows that it was restored from and those loaded since, so if you left older ones out, `as_of` gives none for their time and `changed_after(0)` lacks them.
+A `Version` has a `key`, its `columns`, a `start` and an `end`, which is `:open`, `:replaced(stamp)` or `:deleted(stamp)`. A start or a stamp is a commit's position and time, unless the clock has slipped (see below). Its `last_overwrite` is the position of the latest commit that overwrote it, or none. Save that with the rest of the row, and leave it out for a row that was saved without one. The history is kept in memory. It knows only the rows that it was restored from and those loaded since, so if you left older ones out or had them forgotten, `as_of` gives none for their time and `changed_after(0)` lacks them.
+
+## Forgetting old versions
+A loader keeps every version in memory until you tell it to forget. One that keeps running can do that after each save:
+
+```stet
+// `save` is yours. It writes the rows and the position in one transaction, or fails.
+fn keep_loading(edit loader: Loader) {
+  var saved_position = loader.position()  // The loader is new, or was just resumed from the table.
+  loop {
+    progress = loader.catch_up(from => Feed.read("log.example.com", from))
+    if progress is not :caught_up { Log.line("the feed is {progress}") }
+
+    save(loader.history.changed_after(saved_position), loader.position())
+    saved_position = loader.position()
+
+    // Lookups for the last three days still give the same answers.
+    dropped = loader.forget(Clock.now() - 72h, saved_position)
+    Log.line("forgot {dropped} versions")
+    if Timer.sleep(1m) is not :woke { return }
+  }
+}
+```
+
+`forget` drops the versions that were replaced or deleted at or before the cutoff, and never an open one. Any cutoff is allowed, and it isn't remembered. You can call it at any moment, even in the middle of a batch, but it looks at every key, so once for each save is enough.
+- **Pass the position that your table was last saved at.** A version that was closed after it stays, whatever the cutoff, since it's still among the rows to save. The loader takes your word for it, so with too high a position those rows are lost. If you save to several tables, pass the lowest.
+- **Restart from your table,** and not from the `changed_after(0)` of a history that has forgotten. That lacks the forgotten rows, and a restart needs each key's latest, even a deleted one.
+- A deleted key still takes a little memory after all of its versions are gone. The loader keeps the key and the time of its delete, so that a slipped clock can't start its next version before the saved one ends.
 
 ## Choosing which columns make a version
 A `Policy` gives a kind to each column in `columns`, and `rest` is the kind of all the others, which is `:versioned` unless you set it.
@@ -109,11 +137,11 @@ These hold for any policy, records, rows and answers from the feed, whenever the
 - A batch gives a key at most one new version. Each column of the key's row that isn't ignored is then what applying that batch's events in log order gives.
 - Versions open and close just when the key appears or disappears, or a versioned column differs, and a new one has no ignored column and no last overwrite. Otherwise, if an overwritten column differs, just those columns of the open version change, and it records the commit's position. Otherwise the key's versions are untouched.
 - Overwritten and ignored columns never open or close a version. Batch after batch, a key's starts, ends and versioned values are those that the same batches give with no policy and those columns taken out, and the same ones are sound.
-- The history changes only by a whole batch of records that were received. It has as many events as its commit says, all with the commit's batch id and within its positions, and follows the last one applied. A refusal leaves the history as it was, and nothing held.
+- Apart from `forget`, the history changes only by a whole batch of records that were received. It has as many events as its commit says, all with the commit's batch id and within its positions, and follows the last one applied. A refusal leaves the history as it was, and nothing held.
 - A whole batch is applied if it's sound, and never otherwise. It's sound if it follows the last one, updates no missing key, and isn't dated more than 300 seconds before the last change to a key for which it opens or closes a version. Its records may come in any order, repeated, and among old ones, as long as no other new record comes among them.
 - A loader never goes on waiting for a batch that it has been sent in full. Sound or not, and whatever else is sent, it gets past that batch or refuses a record.
 - A closed version never changes. An open one is only closed, at its batch's commit, or has its overwritten columns changed.
-- A start or an end takes its commit's position, and the later of the commit's time and that of the key's last start or end. It's never dated more than 300 seconds after its commit.
+- A start or an end takes its commit's position, and the later of the commit's time and that of the key's last start or end, forgotten or not. It's never dated more than 300 seconds after its commit.
 
 **Catching up,** as `loader.catch_up(from => Feed.read(host, from))`, whatever the reads answer
 - The position never goes back and the past is kept, even if the call fails.
@@ -125,18 +153,23 @@ These hold for any policy, records, rows and answers from the feed, whenever the
 
 **Looking up, saving and restoring**
 - `current` and `as_of` give the key's version that's open, or valid at that time, and none if there isn't one. From the start of a key's oldest version in the history, `as_of` finds the key unless it was deleted.
-- `changed_after` lists just the versions that were opened, overwritten or closed since then, each once. With 0, that's all of them.
-- No two versions have the same key and start position. If a table had just a history's rows, then writing the changes since that position gives it just the new history's rows.
+- `changed_after` lists just the history's versions that were opened, overwritten or closed since then, each once. With 0, that's all of them.
+- No two versions have the same key and start position. If a table had just a history's rows and more have been loaded, then writing the changes since that position gives it just the new history's rows.
 - A restored history has the position and just the rows that it was given, each under its own key. No last overwrite in it is above that position, or outside its version's start and end. A history's whole table is always accepted, in any order, and gives back the same versions.
 
-The proofs stop at the package's edge. They don't cover your provider, whether a page's `head` and a commit's count are true, or your writing of the rows and the position in one transaction.
+**Forgetting**
+- `forget` drops just the versions that ended at or before the cutoff, by a commit at or below the saved position, and returns how many. The versions that stay are unchanged, and so are the position, the policy, the held records and the cursor.
+- Every key's current version, and every lookup for a time at or after the cutoff, is as it was. A lookup for an earlier time finds what it did, or nothing if that version is gone.
+- Batch after batch, a loader that forgets has the same rows to save as one that never does, and the same batches are sound. That holds for the rows since any position at or above the highest that `forget` was given.
+
+The proofs stop at the package's edge. They don't cover your provider, whether a page's `head`, a commit's count and the saved position that `forget` is given are true, or your writing of the rows and the position in one transaction.
 
 ## What's only tested
 - That each key's latest row is enough to restore from and go on loading.
-- That a whole run of saves, restarts and replays under one policy leaves the same table as an unbroken one. Saving, restoring and replaying are each proved, as above.
+- That a whole run of saves, restarts and replays under one policy leaves the same table as an unbroken one. Saving, restoring, replaying and forgetting are each proved, as above.
 - Which `Problem`, `ReadError` or `RestoreError` a refusal gives, and its message.
 - That where the pages end doesn't change the history, and that a later call goes on from the last page's cursor.
-- The fake feed, and that `catch_up` gets all the way through a feed with its faults. A loader that faces replays, reordering, short pages, a slipping clock, stops and restarts is compared with a model that takes snapshots of the source table, with no policy and with drawn ones. So is one whose policy changes at each restart.
-- Speed. A script loads a million events, in one batch, in many, and from pages of one record, in a few seconds each. Another loads 100,000 customers and 500,000 updates, with a policy and without, in about a second each.
+- The fake feed, and that `catch_up` gets all the way through a feed with its faults. A loader that faces replays, reordering, short pages, a slipping clock, stops and restarts is compared with a model that takes snapshots of the source table, with no policy and with drawn ones. So is one whose policy changes at each restart, and one that forgets, saved or not.
+- Speed. A script loads a million events, in one batch, in many, and from pages of one record, in a few seconds each. Another loads 100,000 customers and 500,000 updates, with a policy, without, and while saving and forgetting, in a second or two each. That forgetting frees the memory was only measured by hand.
 
 That a record's position is above 0, and a commit's is above its `previous`, is checked at run time when the record is built.
