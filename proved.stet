@@ -358,8 +358,8 @@ pub proof fn forgetting_keeps_recent_lookups(
 }
 
 // Forgetting never changes the saved table. This law and the next two compare a loader with one
-// that never forgets. They begin with one history, and however often the first forgets, at saved
-// positions that never go back, it has the recent part of the other's.
+// that never forgets. They begin with one history, and however often the first forgets, it has the
+// recent part of the other's, as of the highest saved position that it was given.
 pub proof fn forgetting_leaves_the_recent_part(
   whole: History,
   part: History,
@@ -370,9 +370,8 @@ pub proof fn forgetting_leaves_the_recent_part(
 ) {
   claim whole.is_recent_part_of(whole, 0)
   claim if part.is_recent_part_of(whole, last_saved)
-      and last_saved <= saved_position
       and after.has_forgotten(part, cutoff, saved_position) {
-    after.is_recent_part_of(whole, saved_position)
+    after.is_recent_part_of(whole, max(last_saved, saved_position))
   }
 }
 
