@@ -129,40 +129,46 @@ test "half a batch is never saved" with feed {
 There's also `delete(key)`. Inside `simulate`, the fake is sometimes unavailable too.
 
 ## What's proved
-These hold for any policy, records, rows and answers from the feed, whenever the call returns or fails. They say nothing of a call that runs out of memory. Those about several calls are in [proved.stet](proved.stet).
+These hold for any policy, records, rows and answers from the feed, whenever the call returns or fails. They say nothing of a call that panics or runs out of memory, and it isn't proved that none does. The claims about several calls are in [proved.stet](proved.stet).
 
-**Loading**
+**Loading,** one record at a time with `loader.receive`
 - A record at or below the last applied position changes nothing. After records have been accepted, replaying any prefix of them changes nothing, even in the middle of a batch.
 - A key has at most one open version, and no two of its versions are valid at the same time. That holds for a restored history too.
-- A batch gives a key at most one new version. Each column of the key's row that isn't ignored is then what applying that batch's events in log order gives.
-- Versions open and close just when the key appears or disappears, or a versioned column differs, and a new one has no ignored column and no last overwrite. Otherwise, if an overwritten column differs, just those columns of the open version change, and it records the commit's position. Otherwise the key's versions are untouched.
-- Overwritten and ignored columns never open or close a version. Batch after batch, a key's starts, ends and versioned values are those that the same batches give with no policy and those columns taken out, and the same ones are sound.
-- Apart from `forget`, the history changes only by a whole batch of records that were received. It has as many events as its commit says, all with the commit's batch id and within its positions, and follows the last one applied. A refusal leaves the history as it was, and nothing held.
+- A batch gives a key at most one new version. The key's current row is then what you'd get by applying the batch's events, in log order, to the row that it had, apart from any ignored columns.
+- Versions open and close just when a batch makes the key appear or disappear, or leaves a versioned column different. A new version has no ignored column and no last overwrite.
+- If a batch opens and closes nothing for a key, it changes only the overwritten columns that differ, and the open version records the commit's position. If none differs, the key's versions are untouched.
+- Overwritten and ignored columns never open or close a version. As long as the policy stays the same, taking those columns out of the feed would give the same starts, ends and versioned values, and the same batches would be accepted.
+- Apart from `forget`, the history changes only by a whole batch of records that were received. That batch follows the last one applied, and has as many events as its commit says, all with the commit's batch id and within its positions. A refused record leaves the history as it was, and drops the records that were held.
 - A whole batch is applied if it's sound, and never otherwise. It's sound if it follows the last one, updates no missing key, and isn't dated more than 300 seconds before the last change to a key for which it opens or closes a version. Its records may come in any order, repeated, and among old ones, as long as no other new record comes among them.
-- A loader never goes on waiting for a batch that it has been sent in full. Sound or not, and whatever else is sent, it gets past that batch or refuses a record.
+- A loader never goes on waiting for a batch that it has been sent in full. Whether or not the batch is sound, and whatever else is sent, the loader gets past it or refuses a record.
 - A closed version never changes. An open one is only closed, at its batch's commit, or has its overwritten columns changed.
-- A start or an end takes its commit's position, and the later of the commit's time and that of the key's last start or end, forgotten or not. It's never dated more than 300 seconds after its commit.
+- A start or an end takes its commit's position and time. If the key's last start or end was later, even a forgotten one, it takes that time instead. It's never dated more than 300 seconds after its commit.
 
 **Catching up,** as `loader.catch_up(from => Feed.read(host, from))`, whatever the reads answer
 - The position never goes back and the past is kept, even if the call fails.
 - It says `:behind` just when the `head` of the first page is below the position, and then the loader is as it was.
-- Otherwise it says `:caught_up` just when the position has reached that head. It says `:stalled` only if its last read completed no batch, and had no record at a new position up to that head. Either way, it has taken in every record that it read, and no others.
+- Otherwise it says `:caught_up` just when the position has reached that head. It says `:stalled` only if its last read completed no batch, and had no record at a new position up to that head.
+- If it says `:caught_up` or `:stalled`, it has taken in every record that it read, and no others. That it takes them in the order they came, so that a sound feed isn't refused, is only tested.
 - Each read is given the last applied position, and each after a call's first is given the cursor of the page before. After a refusal, the next read is given none.
 - It stops reading in the end, even if the log keeps growing or a batch never ends, so long as each read returns. (`stet add` lists that loop as one that may not end, since it doesn't run the proofs.)
 - It fails only if a read gave no page or a record was refused.
 
 **Looking up, saving and restoring**
-- `current` and `as_of` give the key's version that's open, or valid at that time, and none if there isn't one. From the start of a key's oldest version in the history, `as_of` finds the key unless it was deleted.
-- `changed_after` lists just the history's versions that were opened, overwritten or closed since then, each once. With 0, that's all of them.
-- No two versions have the same key and start position. If a table had just a history's rows and more have been loaded, then writing the changes since that position gives it just the new history's rows.
+- `current` and `as_of` give the key's version that's open, or valid at that time, and none if there isn't one. Once a key's oldest version in the history has started, only a delete makes `as_of` find nothing.
+- `changed_after(position)` lists just the history's versions that were opened, overwritten or closed after that position, each once. With 0, that's all of them.
+- No two versions have the same key and start position. If your table matched the history at some position, then after more loading, writing `changed_after` that position makes it match again.
 - A restored history has the position and just the rows that it was given, each under its own key. No last overwrite in it is above that position, or outside its version's start and end. A history's whole table is always accepted, in any order, and gives back the same versions.
 
 **Forgetting**
 - `forget` drops just the versions that ended at or before the cutoff, by a commit at or below the saved position, and returns how many. The versions that stay are unchanged, and so are the position, the policy, the held records and the cursor.
 - Every key's current version, and every lookup for a time at or after the cutoff, is as it was. A lookup for an earlier time finds what it did, or nothing if that version is gone.
-- Batch after batch, a loader that forgets has the same rows to save as one that never does, and the same batches are sound. That holds for the rows since any position at or above the highest that `forget` was given.
+- Batch after batch, a loader that forgets has the same rows to save as one that never does, and accepts the same batches. That holds as long as you don't ask `changed_after` for a position below one that you gave `forget`.
 
-The proofs stop at the package's edge. They don't cover your provider, whether a page's `head`, a commit's count and the saved position that `forget` is given are true, or your writing of the rows and the position in one transaction.
+The proofs are about the history in memory, and take what you give it on trust. Your table can still lose rows, or get versions that overlap, unless:
+- your provider reads the right log, and each page's `head` and each commit's count are true
+- the saved position that you give `changed_after`, `forget` and `restore` is the table's own
+- you restore from at least each key's latest row, even a deleted one
+- you write the rows and the position in one transaction.
 
 ## What's only tested
 - That each key's latest row is enough to restore from and go on loading.
@@ -172,4 +178,4 @@ The proofs stop at the package's edge. They don't cover your provider, whether a
 - The fake feed, and that `catch_up` gets all the way through a feed with its faults. A loader that faces replays, reordering, short pages, a slipping clock, stops and restarts is compared with a model that takes snapshots of the source table, with no policy and with drawn ones. So is one whose policy changes at each restart, and one that forgets, saved or not.
 - Speed. A script loads a million events, in one batch, in many, and from pages of one record, in a few seconds each. Another loads 100,000 customers and 500,000 updates, with a policy, without, and while saving and forgetting, in a second or two each. That forgetting frees the memory was only measured by hand.
 
-That a record's position is above 0, and a commit's is above its `previous`, is checked at run time when the record is built.
+That a record's position is above 0, and a commit's is above its `previous`, is checked at run time. Building a record that breaks either rule panics.
