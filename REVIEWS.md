@@ -39,3 +39,41 @@ README.md or NOTES.md names each of these, so I don't count them as bugs. I saw 
 6. **One date far in the future stops all loading.** After a move of ann dated in 2096, her next change is refused at every try, and other keys' later batches wait behind it. Only editing the saved rows gets past it. A batch whose commit never comes stops loading for good too, with `unfinished_batch`.
 7. **Restoring from only the open rows can spoil the table.** Ann is deleted at 1000, and after such a restart she's inserted by a batch dated 900. Her two rows overlap, and `History.restore` then refuses the whole table. The README asks for deleted keys' latest rows too, but nothing checks that.
 8. **Memory still grows with deleted keys.** With 1,000 live keys and regular forgetting, the peak was 151 MB after a million keys had come and gone, and 422 MB after 4 million.
+
+## 2027-01-07, a second review, at 24d700a
+I looked where the review above didn't, and found no wrong version, lost row or panic in the loader. There's one small bug, in the error that a canceled read gives. The code hasn't changed, so the bug above is still open.
+
+### What I tried
+All of it was from separate programs that added the package with `stet add`.
+- A real provider over HTTP, with a server that hung for over 30 seconds or cut a body short, and a cancel during a read. Each later call went on from there and lost nothing. That program also passes `stet release`. With simulated time, I tried pages that the 30 seconds, a caller's deadline or a cancel cut short.
+- 30,000 drawn feeds whose records were lost, repeated or moved into other batches, a third of them with one id for every batch, sent by `receive` and `catch_up` in turn. Through 94,000 refusals and 100,000 stalls, the history always equaled an undamaged loader's at that position, and a sound feed then finished it. Their tables were refused with a row doubled, a replacement missing or too low a position.
+- The fake, with its faults set and lifted between the reads of two loaders (10,000 runs), and with a writer and two readers in one simulation. The ticket's cases 1 to 4 and 7, through the fake.
+- Memory and speed. Ignored columns aren't kept: 100,000 rows of 300 columns take 78 MB when all but two are ignored, against 3.4 GB. With regular forgetting, 100,000 keys peak at 74 MB after 5 million changes, and after 20 million. Restoring 600,000 shuffled rows, and a million `as_of` lookups, each take under a second.
+
+### Bug: a canceled read is reported as a timeout
+**Input.** A provider that gives just the two answers that the port lists, and a task that's canceled while the log's host is still working on a read, as at a shutdown:
+
+```stet
+// In the provider's `read`:
+wire = api.get_json<Wire>("/{offset}") catch _ { return :unavailable }
+
+// In the caller, where `load` calls `catch_up` and logs its failure:
+tasks.cancel_when(() => load(edit loader), () => { _ = Timer.sleep(1s) })
+```
+
+**Right answer.** `catch_up` fails with `:canceled`, "the read of the change feed was canceled". `ReadError` has that case for this, and the read had 29 of its 30 seconds left.
+
+**What it did.** After 1 second it failed with `:timed_out`, "the change feed didn't answer in time", just as it did when the server really hung. So a shutdown is logged as the feed's fault, and the error can't tell a caller to stop. Nothing is lost. A provider that itself returns `:canceled` gets the right answer, but "Writing a provider" doesn't ask for that.
+
+### For the owner to decide
+These go on from the eight above. Each follows from what README.md or NOTES.md says, so I don't count them as bugs. I saw each happen. The first five give no warning at the time.
+
+9. **Taking "each key's latest row" by its time can lose a delete.** Ann is inserted at 1000, deleted at 990 and inserted again at 995. The clock slipped, so both of her rows start at 1000, and picking the greatest start time gave the deleted one. Restored from that, the loader passed over her next delete with no row to save, so the table has her open for good. Should the README say that latest means the greatest `start.position`?
+10. **Resuming without the policy writes versions that can't be taken back.** With the README's policy left out of `Loader.resume`, a new email and a new login each closed ann's version and opened another. Should `resume` require a policy?
+11. **A saved position that's ahead of the rows skips changes.** With the rows of position 20 and a position of 40, ann's move to Rome is lost, and her next version has Oslo. Two overlapping runs without the README's check spoil the table too: the slower reopened Oslo beside Rome, and `History.restore` then refused the whole table. So it did after a restart from a history that had forgotten a delete, as in 7.
+12. **A restart from each key's latest row stops dating late facts.** Ann moved at 200, and after such a restart `as_of` at 199 gives none, just as for a customer who didn't exist. The ticket's loader asks about the last few days. Should the README say to restore those days' rows too?
+13. **A date far in the past is accepted for a new key.** After a batch dated 2027, one dated 1970 inserted bob, whose version then starts in 1970. Only a key's own last change is compared.
+14. **`keep_loading` can't forget during its first load.** `catch_up` doesn't return until it reaches the head, so a backlog of 5 million changes to 100,000 keys peaked at 2.5 GB, against 74 MB when they were loaded 50,000 at a time. If that's more than the machine has, nothing is saved and each restart does the same. Should a call be able to stop after some batches?
+15. **A page of repeats stalls the README's `refresh` for good.** The log holds 100 events of a batch twice, as after a producer's retry, and the provider sends 100 records a page by offset. That breaks "send at least one new record", but such a provider doesn't know. A running loader gets past it at its second call. `refresh` starts anew each time, so all three runs stalled at position 0.
+16. **One update of a missing key stops all loading,** as in 6. `refresh` then failed at every run, and never saved even the sound batch before it. A log that begins after the source table already had rows would do this, unless the table is seeded first.
+17. **A record at position 0 panics** as it's built. A provider that uses offsets counted from 0 as positions meets that at its first record.
