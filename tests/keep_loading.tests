@@ -1,0 +1,137 @@
+// Runs README.md's running loader, through outages of the feed and of the table.
+
+import net { Host }
+import system { FakeLog }
+import tasks
+import versions { Loader, Problem, ReadError, Version }
+import versions/feed { Bookmark, Feed, Position, insert, update }
+import ../samples { day }
+
+with feed
+with Table = FakeTable {}, Log = FakeLog.new()
+
+// `save` is yours. It writes the rows and the position in one transaction, or fails.
+fn keep_loading(edit loader: Loader) {
+  var saved_position = loader.position()  // The loader is new, or was just resumed from the table.
+  loop {
+    progress = loader.catch_up(from => Feed.read("log.example.com", from))
+    if progress is not :caught_up { Log.line("the feed is {progress}") }
+
+    save(loader.history.changed_after(saved_position), loader.position())
+    saved_position = loader.position()
+
+    // Lookups for the last three days still give the same answers.
+    dropped = loader.forget(Clock.now() - 72h, saved_position)
+    Log.line("forgot {dropped} versions")
+    if Timer.sleep(1m) is not :woke { return }
+  }
+}
+
+const readme: [u8] = embed "../README.md"
+const this_file: [u8] = embed "keep_loading.tests"
+
+test "the loop above is the one that README.md shows" {
+  blocks = readme.utf8_lossy().split_text("```").list()
+  shown = blocks.filter(block => block.contains("fn keep_loading("))
+  expect shown.size == 1 and this_file.contains(shown[0].trim_prefix("stet"))
+}
+
+port Table {
+  write(rows: [Version], position: Position) within 10s -> written | down
+}
+
+type SaveError = down
+
+fn save(rows: [Version], position: Position) {
+  if Table.write(rows, position) is not :written { fail SaveError.down }
+}
+
+type SaveFault = works | down
+
+shared type FakeTable {
+  rows: Map<(Text, Position), Version> = Map(),
+  position: Position = 0,
+  faults: List<SaveFault> = [],  // What happens to each of the next saves.
+}
+
+FakeTable is Table {
+  fn write(edit self, rows: [Version], position: Position) -> Table.write {
+    fault = if @faults.is_empty() { :works } else { @faults.remove(0) }
+    if fault is :down { return :down }
+
+    for row in rows { @rows[(row.key, row.start.position)] = row }
+    @position = position
+    :written
+  }
+}
+
+fn saved_keys() -> List<Text> { Table.rows.values().map(row => row.key) }
+
+type ReadFault = works | unavailable
+
+// Passes on the reads that work to the package's fake.
+type Outages { faults: List<ReadFault> }
+
+Outages is Feed {
+  fn read(edit self, host: Host, from: Bookmark) -> Feed.read {
+    fault = if @faults.is_empty() { :works } else { @faults.remove(0) }
+    match fault {
+      :works => Feed.read(host, from)
+      :unavailable => :unavailable
+    }
+  }
+}
+
+// What the program that runs the loop holds in memory.
+data Job { loader: Loader = Loader() }
+
+// Runs the loop and cancels it after this long. If it doesn't fail, it has to last just that long.
+fn Job.run_for(edit self, time: Duration, read_faults: [ReadFault] = []) {
+  started = Clock.monotonic()
+  with Feed = Outages { faults: read_faults } {
+    tasks.cancel_when(() => keep_loading(edit @loader), () => { _ = Timer.sleep(time) })
+  }
+
+  expect (Clock.monotonic() - started).seconds() == time.seconds()
+}
+
+fn commit_ann_and_bob() {
+  Feed.commit(day(1), [insert("ann", [])])
+  Feed.commit(day(2), [insert("bob", [])])
+}
+
+test "the loop outlasts a failed read, and loses no row" {
+  commit_ann_and_bob()
+  var job = Job {}
+  job.run_for(90s, read_faults: [:works, :unavailable])
+  expect saved_keys() == ["ann", "bob"] and Table.position == 40
+}
+
+test "the loop outlasts a failed save, and loses no row" {
+  commit_ann_and_bob()
+  Table.faults = [:down]
+  var job = Job {}
+  job.run_for(90s)
+  expect saved_keys() == ["ann", "bob"] and Table.position == 40
+}
+
+test "a loop that's started again with the same loader saves the rows that it had left unsaved" {
+  commit_ann_and_bob()
+  Table.faults = [:down]
+  var job = Job {}
+  job.run_for(30s, read_faults: [:works, :unavailable]) catch _ {}
+  expect job.loader.position() == 20 and Table.position == 0
+
+  Table.faults = []
+  job.run_for(30s)
+  expect saved_keys() == ["ann", "bob"] and Table.position == 40
+}
+
+test "at a refused batch, the loop saves the batches before it and ends with that problem" {
+  Feed.commit(day(1), [insert("ann", [])])
+  Feed.commit(day(2), [update("bob", [])])
+  Table.faults = List.filled(each(0, 2), :down)
+  var job = Job {}
+  expect job.run_for(1h) fails :update_of_missing_key(30)
+  expect saved_keys() == ["ann"] and Table.position == 20
+}
