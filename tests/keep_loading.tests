@@ -4,7 +4,7 @@ import net { Host }
 import system { FakeLog }
 import tasks
 import versions { Loader, Problem, ReadError, Version }
-import versions/feed { Bookmark, Feed, Position, insert, update }
+import versions/feed { Bookmark, Change, Feed, Position, delete, insert, update }
 import ../samples { day }
 
 with feed
@@ -46,7 +46,7 @@ fn save(rows: [Version], position: Position) {
   if Table.write(rows, position) is not :written { fail SaveError.down }
 }
 
-type SaveFault = works | down
+type SaveFault = works | down | reply_lost
 
 shared type FakeTable {
   rows: Map<(Text, Position), Version> = Map(),
@@ -61,13 +61,13 @@ FakeTable is Table {
 
     for row in rows { @rows[(row.key, row.start.position)] = row }
     @position = position
-    :written
+    if fault is :reply_lost { :down } else { :written }
   }
 }
 
 fn saved_keys() -> List<Text> { Table.rows.values().map(row => row.key) }
 
-type ReadFault = works | unavailable
+type ReadFault = works | unavailable | hangs
 
 // Passes on the reads that work to the package's fake.
 type Outages { faults: List<ReadFault> }
@@ -78,6 +78,10 @@ Outages is Feed {
     match fault {
       :works => Feed.read(host, from)
       :unavailable => :unavailable
+      :hangs => {
+        _ = Timer.sleep(100s)
+        :unavailable
+      }
     }
   }
 }
@@ -134,4 +138,68 @@ test "at a refused batch, the loop saves the batches before it and ends with tha
   var job = Job {}
   expect job.run_for(1h) fails :update_of_missing_key(30)
   expect saved_keys() == ["ann"] and Table.position == 20
+}
+
+type Key = ann | bo
+type Edit = put(Key, Bool) | remove(Key)
+
+fn Edit.change(self) -> Change {
+  match self {
+    :put(key, is_home) => insert(key.name, [("city", if is_home { "Oslo" } else { "Rome" })])
+    :remove(key) => delete(key.name)
+  }
+}
+
+type Seconds = Int where 1 <= it <= 300
+
+// The log gains some batches, and then the loop runs with these faults until it's canceled.
+data Run {
+  batches: List<List<Edit>>,
+  has_short_pages: Bool,
+  read_faults: List<ReadFault>,
+  save_faults: List<SaveFault>,
+  seconds: Seconds,
+}
+
+// The table that a loader has at each commit, if it meets no fault and never forgets.
+data Unbroken { loader: Loader = Loader(), tables: Map<Position, List<Version>> }
+
+fn Unbroken.commit(edit self, edits: [Edit]) {
+  Feed.commit(day(@tables.size), edits.map(each_edit => each_edit.change()))
+  progress = @loader.catch_up(from => Feed.read("log.example.com", from))
+  expect progress == :caught_up
+  @tables[Feed.head] = in_order(@loader.history.changed_after(0))
+}
+
+fn in_order(rows: [Version]) -> List<Version> {
+  rows.sorted_by(row => (row.key[..], row.start.position))
+}
+
+test "whatever fails or is canceled, the table is an unbroken run's, and gets to the end" (
+  runs: List<Run>,
+  ends_in_refusal: Bool,
+  last_read_faults: List<ReadFault>,
+  last_save_faults: List<SaveFault>,
+) {
+  var job = Job {}, unbroken = Unbroken { tables: Map.of_pairs([(0, [])]) }
+  for run in runs {
+    for edits in run.batches { unbroken.commit(edits) }
+    if run.has_short_pages { Feed.limit_pages(1) } else { Feed.heal() }
+    Table.faults = run.save_faults
+    job.run_for(1s * run.seconds, run.read_faults)
+    expect in_order(Table.rows.values()) == unbroken.tables[Table.position]
+  }
+
+  // A fault costs at most a read's 30 seconds and a minute's wait.
+  time = 90s * (last_read_faults.size + last_save_faults.size + 1)
+  end = Feed.head
+  Table.faults = last_save_faults
+  if ends_in_refusal {
+    Feed.commit(day(unbroken.tables.size), [update("nobody", [])])
+    expect job.run_for(time, last_read_faults) fails :update_of_missing_key(end + 10)
+  } else {
+    job.run_for(time, last_read_faults)
+  }
+
+  expect Table.position == end and in_order(Table.rows.values()) == unbroken.tables[end]
 }
