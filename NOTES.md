@@ -17,6 +17,7 @@
 11. Under one policy, overwritten and ignored columns never open or close a version. A key's starts, ends and versioned values are just those that the same feed gives with those columns taken out.
 12. Forgetting leaves every key's current version, and every lookup for a time at or after the cutoff, just as it was. The versions that stay are unchanged.
 13. Forgetting never changes the saved table. The rows to save, the batches that are refused and the dates of later changes are those of a loader that never forgot.
+14. Failed reads and failed saves never change the table that a feed gives in the end.
 
 ## Other rules
 - Each batch has a commit record, which gives its number of events, its time and the position of the commit before it. That's how a reader knows that the batch is whole.
@@ -39,6 +40,7 @@
 - A commit that doesn't follow the last applied one is refused as a `gap` when it arrives, even if its batch isn't whole. So is the commit of a batch that the saved position falls inside.
 - After a refusal, the records that were being held are dropped with the cursor, so their batch has to be read again.
 - A read gets further if it completes a batch, or has a record at a position that this call hasn't read since it last applied one. Records past the first page's head don't count, and nor does a cursor that moves, since either could go on forever. So a page of nothing but repeats gives `:stalled`, and the same loader goes on from that page at its next call.
+- While README.md's running loader can't save, it reads no more. It holds a refusal back until the batches before it are saved. A cancel ends it with no failure and no last save.
 - A read has 30 seconds. Part of a page that arrives as they run out is still used.
 - `History.restore` refuses rows that overlap, rows that are newer than the saved position or start at position 0, and a row that says it was replaced, unless the key's next row starts at that very commit and time.
 - It refuses a row whose last overwrite is above the saved position with `ahead_of_position`, and one whose last overwrite isn't strictly after its start and before any end with `broken_sequence`.

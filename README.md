@@ -41,19 +41,33 @@ If `catch_up` fails, this example saves nothing, and the next run reads it all a
 
 A `Version` has a `key`, its `columns`, a `start` and an `end`, which is `:open`, `:replaced(stamp)` or `:deleted(stamp)`. A start or a stamp is a commit's position and time, unless the clock has slipped (see below). Its `last_overwrite` is the position of the latest commit that overwrote it, or none. Save that with the rest of the row, and leave it out for a row that was saved without one. The history is kept in memory. It knows only the rows that it was restored from and those loaded since, so if you left older ones out or had them forgotten, `as_of` gives none for their time and `changed_after(0)` lacks them.
 
-## Forgetting old versions
-A loader keeps every version in memory until you tell it to forget. One that keeps running can do that after each save:
+## A loader that keeps running
+This one outlasts a failed read or a failed save, and tries again a minute later. At a refused batch, it saves the batches before it and fails with that problem. Begin with the table's position, and a loader that was resumed from that table, or with 0 and a new loader.
 
 ```stet
-// `save` is yours. It writes the rows and the position in one transaction, or fails.
-fn keep_loading(edit loader: Loader) {
-  var saved_position = loader.position()  // The loader is new, or was just resumed from the table.
+// Runs until it's canceled or a batch is refused. `saved_position` is the table's, and the loader
+// may be ahead of it. To start again with the same loader, pass both as they were left.
+fn keep_loading(edit loader: Loader, edit saved_position: Position) fails Problem {
   loop {
-    progress = loader.catch_up(from => Feed.read("log.example.com", from))
-    if progress is not :caught_up { Log.line("the feed is {progress}") }
+    var refusal: Problem? = none
+    {
+      progress = loader.catch_up(from => Feed.read("log.example.com", from))
+      if progress is not :caught_up { Log.line("the feed is {progress}") }
+    } catch failure {
+      match failure {
+        ReadError(:canceled) => return
+        ReadError(error) => Log.line("{error}")
+        Problem(problem) => refusal = problem
+      }
+    }
 
-    save(loader.history.changed_after(saved_position), loader.position())
+    // Even a call that failed may have applied some batches.
+    while not try_to_save(loader.history.changed_after(saved_position), loader.position()) {
+      if Timer.sleep(1m) is not :woke { return }
+    }
+
     saved_position = loader.position()
+    if refusal is some(problem) { fail problem }
 
     // Lookups for the last three days still give the same answers.
     dropped = loader.forget(Clock.now() - 72h, saved_position)
@@ -61,9 +75,20 @@ fn keep_loading(edit loader: Loader) {
     if Timer.sleep(1m) is not :woke { return }
   }
 }
+
+// `save` is yours. It writes the rows and the position in one transaction, or fails.
+fn try_to_save(rows: [Version], position: Position) -> Bool {
+  save(rows, position) catch error {
+    Log.line("couldn't save: {error}")
+    return false
+  }
+
+  true
+}
 ```
 
-`forget` drops the versions that were replaced or deleted at or before the cutoff, and never an open one. Any cutoff is allowed, and it isn't remembered. You can call it at any moment, even in the middle of a batch, but it looks at every key, so once for each save is enough.
+## Forgetting old versions
+A loader keeps every version in memory until you tell it to forget, as the one above does after each save. `forget` drops the versions that were replaced or deleted at or before the cutoff, and never an open one. Any cutoff is allowed, and it isn't remembered. You can call it at any moment, even in the middle of a batch, but it looks at every key, so once for each save is enough.
 - **Pass the position that your table was last saved at.** A version that was closed after it stays, whatever the cutoff, since it's still among the rows to save. The loader takes your word for it, so with too high a position those rows are lost. If you save to several tables, pass the lowest.
 - **Restart from your table,** and not from the `changed_after(0)` of a history that has forgotten. That lacks the forgotten rows, and a restart needs each key's latest, even a deleted one.
 - A deleted key still takes a little memory after all of its versions are gone. The loader keeps the key and the time of its delete, so that a slipped clock can't start its next version before the saved one ends.
@@ -173,6 +198,7 @@ The proofs are about the history in memory, and take what you give it on trust. 
 ## What's only tested
 - That each key's latest row is enough to restore from and go on loading.
 - That a whole run of saves, restarts and replays under one policy leaves the same table as an unbroken one. Saving, restoring, replaying and forgetting are each proved, as above.
+- The running loader above. A test runs that very code with failed reads, failed saves, cancels and a refused batch, and compares its table with an unbroken run's.
 - Which `Problem`, `ReadError` or `RestoreError` a refusal gives, and its message.
 - That where the pages end doesn't change the history, and that a later call goes on from the last page's cursor.
 - The fake feed, and that `catch_up` gets all the way through a feed with its faults. A loader that faces replays, reordering, short pages, a slipping clock, stops and restarts is compared with a model that takes snapshots of the source table, with no policy and with drawn ones. So is one whose policy changes at each restart, and one that forgets, saved or not.

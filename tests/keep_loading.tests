@@ -10,21 +10,45 @@ import ../samples { day }
 with feed
 with Table = FakeTable {}, Log = FakeLog.new()
 
-// `save` is yours. It writes the rows and the position in one transaction, or fails.
-fn keep_loading(edit loader: Loader) {
-  var saved_position = loader.position()  // The loader is new, or was just resumed from the table.
+// Runs until it's canceled or a batch is refused. `saved_position` is the table's, and the loader
+// may be ahead of it. To start again with the same loader, pass both as they were left.
+fn keep_loading(edit loader: Loader, edit saved_position: Position) fails Problem {
   loop {
-    progress = loader.catch_up(from => Feed.read("log.example.com", from))
-    if progress is not :caught_up { Log.line("the feed is {progress}") }
+    var refusal: Problem? = none
+    {
+      progress = loader.catch_up(from => Feed.read("log.example.com", from))
+      if progress is not :caught_up { Log.line("the feed is {progress}") }
+    } catch failure {
+      match failure {
+        ReadError(:canceled) => return
+        ReadError(error) => Log.line("{error}")
+        Problem(problem) => refusal = problem
+      }
+    }
 
-    save(loader.history.changed_after(saved_position), loader.position())
+    // Even a call that failed may have applied some batches.
+    while not try_to_save(loader.history.changed_after(saved_position), loader.position()) {
+      if Timer.sleep(1m) is not :woke { return }
+    }
+
     saved_position = loader.position()
+    if refusal is some(problem) { fail problem }
 
     // Lookups for the last three days still give the same answers.
     dropped = loader.forget(Clock.now() - 72h, saved_position)
     Log.line("forgot {dropped} versions")
     if Timer.sleep(1m) is not :woke { return }
   }
+}
+
+// `save` is yours. It writes the rows and the position in one transaction, or fails.
+fn try_to_save(rows: [Version], position: Position) -> Bool {
+  save(rows, position) catch error {
+    Log.line("couldn't save: {error}")
+    return false
+  }
+
+  true
 }
 
 const readme: [u8] = embed "../README.md"
@@ -87,13 +111,16 @@ Outages is Feed {
 }
 
 // What the program that runs the loop holds in memory.
-data Job { loader: Loader = Loader() }
+data Job { loader: Loader = Loader(), saved_position: Position = 0 }
 
 // Runs the loop and cancels it after this long. If it doesn't fail, it has to last just that long.
 fn Job.run_for(edit self, time: Duration, read_faults: [ReadFault] = []) {
   started = Clock.monotonic()
   with Feed = Outages { faults: read_faults } {
-    tasks.cancel_when(() => keep_loading(edit @loader), () => { _ = Timer.sleep(time) })
+    tasks.cancel_when(
+      () => keep_loading(edit @loader, edit @saved_position),
+      () => { _ = Timer.sleep(time) },
+    )
   }
 
   expect (Clock.monotonic() - started).seconds() == time.seconds()
@@ -123,10 +150,9 @@ test "a loop that's started again with the same loader saves the rows that it ha
   commit_ann_and_bob()
   Table.faults = [:down]
   var job = Job {}
-  job.run_for(30s, read_faults: [:works, :unavailable]) catch _ {}
+  job.run_for(30s, read_faults: [:works, :unavailable])
   expect job.loader.position() == 20 and Table.position == 0
 
-  Table.faults = []
   job.run_for(30s)
   expect saved_keys() == ["ann", "bob"] and Table.position == 40
 }
