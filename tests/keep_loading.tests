@@ -75,6 +75,7 @@ type SaveFault = works | down | reply_lost
 shared type FakeTable {
   rows: Map<(Text, Position), Version> = Map(),
   position: Position = 0,
+  saved_positions: List<Position> = [],
   faults: List<SaveFault> = [],  // What happens to each of the next saves.
 }
 
@@ -85,6 +86,7 @@ FakeTable is Table {
 
     for row in rows { @rows[(row.key, row.start.position)] = row }
     @position = position
+    @saved_positions.push(position)
     if fault is :reply_lost { :down } else { :written }
   }
 }
@@ -164,6 +166,21 @@ test "at a refused batch, the loop saves the batches before it and ends with tha
   var job = Job {}
   expect job.run_for(1h) fails :update_of_missing_key(30)
   expect saved_keys() == ["ann"] and Table.position == 20
+}
+
+// The nth batch ends at position 20 * n.
+fn commit_backlog(batch_count: Size) {
+  for number in 0..batch_count {
+    Feed.commit(day(1), [insert("ann", [("orders", "{number}")])])
+  }
+}
+
+test "the loop saves a backlog as it goes, and doesn't wait while there's more to read" {
+  commit_backlog(1200)
+  var job = Job {}
+  job.run_for(30s)
+  expect Table.saved_positions == [10_000, 20_000, 24_000] and Table.rows.size == 1200
+  expect job.loader.history.changed_after(0).size == 1
 }
 
 type Key = ann | bo
