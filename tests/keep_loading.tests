@@ -128,6 +128,11 @@ fn Job.run_for(edit self, time: Duration, read_faults: [ReadFault] = []) {
   expect (Clock.monotonic() - started).seconds() == time.seconds()
 }
 
+// A fault costs at most a read's 30 seconds and a minute's wait.
+fn time_to_outlast(read_faults: [ReadFault], save_faults: [SaveFault]) -> Duration {
+  90s * (read_faults.size + save_faults.size + 1)
+}
+
 fn commit_ann_and_bob() {
   Feed.commit(day(1), [insert("ann", [])])
   Feed.commit(day(2), [insert("bob", [])])
@@ -183,6 +188,29 @@ test "the loop saves a backlog as it goes, and doesn't wait while there's more t
   expect job.loader.history.changed_after(0).size == 1
 }
 
+type Hundreds = Int where 0 <= it <= 12
+
+test "whatever the backlog and the faults, the loop is never over 500 batches ahead of the table" (
+  hundreds: Hundreds,
+  has_short_pages: Bool,
+  read_faults: List<ReadFault>,
+  save_faults: List<SaveFault>,
+) {
+  commit_backlog(100 * hundreds)
+  if has_short_pages { Feed.limit_pages(1) }
+  Table.faults = save_faults
+  var job = Job {}
+  job.run_for(time_to_outlast(read_faults, save_faults), read_faults)
+
+  var previous = 0
+  for position in Table.saved_positions {
+    expect position - previous <= 20 * 500
+    previous = position
+  }
+
+  expect Table.position == Feed.head and Table.rows.size == 100 * hundreds
+}
+
 type Key = ann | bo
 type Edit = put(Key, Bool) | remove(Key)
 
@@ -233,8 +261,7 @@ test "whatever fails or is canceled, the table is an unbroken run's, and gets to
     expect in_order(Table.rows.values()) == unbroken.tables[Table.position]
   }
 
-  // A fault costs at most a read's 30 seconds and a minute's wait.
-  time = 90s * (last_read_faults.size + last_save_faults.size + 1)
+  time = time_to_outlast(last_read_faults, last_save_faults)
   end = Feed.head
   Table.faults = last_save_faults
   if ends_in_refusal {
