@@ -12,12 +12,13 @@
 6. A restart loses nothing and adds nothing. The rows to save are the versions that changed, each once, and restoring them gives the same history back, along with any versions that it had forgotten. Under one policy, saving them and restarting, at any points and with any replays, leaves the same table as one unbroken run. No overwrite is lost or undone.
 7. A sound batch is never refused, however its records are repeated or reordered.
 8. A loader never goes on waiting for a batch that it has been sent in full.
-9. Where the pages end never changes the history that a feed gives. One call of `catch_up` loads a sound batch of any size, says `:stalled` only after a read that got no further, and always ends.
-10. `:caught_up` is never the answer for a log that's behind the table. If the first page's head is below the position, the answer is `:behind`, and nothing is taken in.
+9. Where the pages end never changes the history that a feed gives. One call of `catch_up` loads a sound batch of any size, says `:stalled` only after a read that got no further, and always ends, whatever the feed sends.
+10. `:caught_up` is never the answer short of the first page's head, or for a log that's behind the table. If the first page's head is below the position, the answer is `:behind`, and nothing is taken in.
 11. Under one policy, overwritten and ignored columns never open or close a version. A key's starts, ends and versioned values are just those that the same feed gives with those columns taken out.
 12. Forgetting leaves every key's current version, and every lookup for a time at or after the cutoff, just as it was. The versions that stay are unchanged.
 13. Forgetting never changes the saved table. The rows to save, the batches that are refused and the dates of later changes are those of a loader that never forgot.
-14. Failed reads and failed saves never change the table that a feed gives in the end.
+14. Limits, failed reads and failed saves never change the table that a feed gives in the end.
+15. A call that says `:more_to_read` has applied at least its limit of batches.
 
 ## Other rules
 - Each batch has a commit record, which gives its number of events, its time and the position of the commit before it. That's how a reader knows that the batch is whole.
@@ -41,6 +42,7 @@
 - After a refusal, the records that were being held are dropped with the cursor, so their batch has to be read again.
 - A read gets further if it completes a batch, or has a record at a position that this call hasn't read since it last applied one. Records past the first page's head don't count, and nor does a cursor that moves, since either could go on forever. So a page of nothing but repeats gives `:stalled`, and the same loader goes on from that page at its next call.
 - While README.md's running loader can't save, it reads no more. It holds a refusal back until the batches before it are saved. A cancel ends it with no failure and no last save.
+- Every batch that a call applies counts toward its limit, even an empty one or one that an earlier call began. Each call has its own count, and its own first page's head.
 - A read has 30 seconds. Part of a page that arrives as they run out is still used.
 - `History.restore` refuses rows that overlap, rows that are newer than the saved position or start at position 0, and a row that says it was replaced, unless the key's next row starts at that very commit and time.
 - It refuses a row whose last overwrite is above the saved position with `ahead_of_position`, and one whose last overwrite isn't strictly after its start and before any end with `broken_sequence`.

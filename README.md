@@ -16,7 +16,7 @@ const policy = Policy { columns: Map.of_pairs([("email", :overwritten), ("last_l
 fn refresh(saved_position: Position, saved_rows: [Version]) -> (List<Version>, Position) {
   var loader = Loader.resume(History.restore(saved_position, saved_rows), policy)
   match loader.catch_up(from => Feed.read("log.example.com", from)) {
-    :caught_up => {}
+    :caught_up | :more_to_read => {}  // Only a call with a limit says that there's more.
     :stalled => Log.line("the feed stopped early, so the rest waits for the next run")
     :behind => Log.line("the log is behind the table: it lags, was reset, or is the wrong one")
   }
@@ -33,6 +33,7 @@ If `catch_up` fails, this example saves nothing, and the next run reads it all a
 |-|-|
 | `Loader(policy)`, `Loader.resume(history, policy)` | Starts at the log's beginning, or from a history. With no policy, every column is versioned. |
 | `loader.catch_up(read_from)` | Reads until it has all that the log had at the first read, or a read gets no further. |
+| `loader.catch_up(read_from, batch_limit: n)` | Also returns after the page in which it has applied n batches, where n is 1 or more. It takes in all of that page. If it's still short of the head, it says `:more_to_read`, and the next call goes on from there. |
 | `loader.receive(record)` | Takes in one record, for a feed that is pushed to you. |
 | `loader.forget(cutoff, saved_position)` | Drops from memory the saved versions that ended at or before the cutoff, and returns how many. |
 | `history.current(key)`, `as_of(key, time)`, `versions(key)` | Looks up a key's open version, its version at some time, or all of them. |
@@ -169,11 +170,12 @@ These hold for any policy, records, rows and answers from the feed, whenever the
 - A closed version never changes. An open one is only closed, at its batch's commit, or has its overwritten columns changed.
 - A start or an end takes its commit's position and time. If the key's last start or end was later, even a forgotten one, it takes that time instead. It's never dated more than 300 seconds after its commit.
 
-**Catching up,** as `loader.catch_up(from => Feed.read(host, from))`, whatever the reads answer
+**Catching up,** as `loader.catch_up(from => Feed.read(host, from))`, with any limit or none, whatever the reads answer
 - The position never goes back and the past is kept, even if the call fails.
 - It says `:behind` just when the `head` of the first page is below the position, and then the loader is as it was.
 - Otherwise it says `:caught_up` just when the position has reached that head. It says `:stalled` only if its last read completed no batch, and had no record at a new position up to that head.
-- If it says `:caught_up` or `:stalled`, it has taken in every record that it read, and no others. That it takes them in the order they came, so that a sound feed isn't refused, is only tested.
+- Once it has applied its limit of batches, it reads no further page. It says `:more_to_read` just when it has done that and is short of the head, and the loader then has the last page's cursor. With no limit, it never says so.
+- If it says `:caught_up`, `:more_to_read` or `:stalled`, it has taken in every record that it read, and no others. That it takes them in the order they came, so that a sound feed isn't refused, is only tested.
 - Each read is given the last applied position, and each after a call's first is given the cursor of the page before. After a refusal, the next read is given none.
 - It stops reading in the end, even if the log keeps growing or a batch never ends, so long as each read returns. (`stet add` lists that loop as one that may not end, since it doesn't run the proofs.)
 - It fails only if a read gave no page or a record was refused.
@@ -200,7 +202,7 @@ The proofs are about the history in memory, and take what you give it on trust. 
 - That a whole run of saves, restarts and replays under one policy leaves the same table as an unbroken one. Saving, restoring, replaying and forgetting are each proved, as above.
 - The running loader above. A test runs that very code with failed reads, failed saves, cancels and a refused batch, and compares its table with an unbroken run's.
 - Which `Problem`, `ReadError` or `RestoreError` a refusal gives, and its message.
-- That where the pages end doesn't change the history, and that a later call goes on from the last page's cursor.
+- That neither a limit nor where the pages end changes the history, and that a call after a stall or a failed read goes on from the last page's cursor.
 - The fake feed, and that `catch_up` gets all the way through a feed with its faults. A loader that faces replays, reordering, short pages, a slipping clock, stops and restarts is compared with a model that takes snapshots of the source table, with no policy and with drawn ones. So is one whose policy changes at each restart, and one that forgets, saved or not.
 - Speed. A script loads a million events, in one batch, in many, and from pages of one record, in a few seconds each. Another loads 100,000 customers and 500,000 updates, with a policy, without, and while saving and forgetting, in a second or two each. That forgetting frees the memory was only measured by hand.
 

@@ -12,7 +12,7 @@ import ./history {
 }
 import ./net_change { cell, is_net_row, net_cell }
 import ./timeline { is_one_change, open_row }
-import ./versions { History, Loader, Policy, Progress, Version }
+import ./versions { BatchLimit, History, Loader, Policy, Progress, Version }
 
 // After a loader has taken in some records, a replay of any prefix of them changes nothing, even if
 // the records or the prefix end in the middle of a batch.
@@ -91,7 +91,11 @@ pub fn no_whole_batch_is_waited_for(edit loader: Loader, batch: Batch, records: 
 }
 
 // `catch_up` is only proved for the closures that it's given. This one may give any answer at all.
-pub fn catch_up_with_any_feed(edit loader: Loader, host: Host) -> Progress {
+pub fn catch_up_with_any_feed(
+  edit loader: Loader,
+  host: Host,
+  batch_limit: BatchLimit?,
+) -> Progress {
   claim loader.history.continues(old loader.history, loader.policy)
   claim before Loader.receive(_, record) {
     any Feed.read returned answer { page_in(answer) is some(page) and page.records.has(record) }
@@ -101,7 +105,7 @@ pub fn catch_up_with_any_feed(edit loader: Loader, host: Host) -> Progress {
     Feed.read.calls.first()?.result is some(answer)
       and page_in(answer) is some(first)
       and (result is :behind) == (first.head < old loader.position())
-      and (result is :stalled) == (loader.position() < first.head)
+      and (result is :stalled | :more_to_read) == (loader.position() < first.head)
   }
 
   // A table is never said to be caught up with a log that hasn't got as far as the table had.
@@ -115,11 +119,15 @@ pub fn catch_up_with_any_feed(edit loader: Loader, host: Host) -> Progress {
     last Feed.read(_, from) returned _ and from.after == loader.position()
   }
 
+  claim if succeeds and result is :more_to_read {
+    batch_limit is some(limit) and History.apply.calls.size >= limit
+  }
+
   claim if fails {
     Loader.receive failed _ or (last Feed.read returned answer and page_in(answer) is none)
   }
 
-  loader.catch_up(from => Feed.read(host, from))
+  loader.catch_up(from => Feed.read(host, from), batch_limit)
 }
 
 // `catch_up` claims to take in every record that `read_page` returns. Those are all that the feed

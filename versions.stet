@@ -40,8 +40,11 @@ pub type Outcome =
 // Where a run of reads ended.
 pub type Progress =
   | caught_up
-  | stalled  // The log has more, but a read got no further. Try again later.
-  | behind   // The log's head is below the history. It lags, has been reset, or is the wrong one.
+  | stalled       // The log has more, but a read got no further. Try again later.
+  | behind        // The log's head is below the history. It lags, was reset, or is the wrong one.
+  | more_to_read  // The call has applied its limit of batches, short of the head. Call again now.
+
+pub type BatchLimit = Int where it >= 1
 
 // A read of the feed gave no page. It's safe to try again.
 pub type ReadError = unavailable | timed_out | canceled | malformed
@@ -86,6 +89,7 @@ pub fn Loader.receive(edit self, take record: Record) -> ignorable Outcome fails
   claim (succeeds and result is :skipped) == ((old record).position() <= old @position())
   claim if (old self).has_seen(old record) { succeeds and identical(self, old self) }
   claim @history.continues(old @history, @policy)
+  claim if succeeds { History.apply.calls.size == Int(result is :applied) }
   claim if succeeds and result is :applied {
     any batch: Batch {
       (old @pending).is_completed_by(old record, batch)
@@ -174,10 +178,16 @@ pub fn Loader.receive(edit self, take record: Record) -> ignorable Outcome fails
 //
 //     progress = loader.catch_up(from => Feed.read("log.example.com", from))
 //
+// With a limit, it returns after the page in which it has applied that many batches, so that you
+// can save and forget before you go on.
+//
 // The caller makes the call of the port, because a package that dials a host has to be trusted with
 // all of its program's rights.
-pub fn Loader.catch_up(edit self, read_from: fn(Bookmark) -> Feed.read) -> Progress
-    fails Problem | ReadError {
+pub fn Loader.catch_up(
+  edit self,
+  read_from: fn(Bookmark) -> Feed.read,
+  batch_limit: BatchLimit? = none,
+) -> Progress fails Problem | ReadError {
   claim @history.continues(old @history, @policy)
   claim fails == (Loader.read_page failed _ or Loader.receive failed _)
 
@@ -217,6 +227,17 @@ pub fn Loader.catch_up(edit self, read_from: fn(Bookmark) -> Feed.read) -> Progr
 
   claim if Loader.receive failed _ { @holds_nothing() }
 
+  // It reads no page once it has applied its limit, and only then says that there's more.
+  claim before Loader.read_page(_, _) { not has_applied(batch_limit) }
+  claim if succeeds and result is not :caught_up {
+    (result is :more_to_read) == has_applied(batch_limit)
+  }
+
+  // A caller that goes on at once never spins, and its next read is given the last page's cursor.
+  claim if succeeds and result is :more_to_read {
+    @position() > old @position() and last Loader.read_page returned final and @cursor == final.next
+  }
+
   // It only gives up after a read that completed no batch, and had nothing new up to that head.
   claim if succeeds and result is :stalled {
     Loader.read_page.calls.first()?.result is some(first)
@@ -235,8 +256,11 @@ pub fn Loader.catch_up(edit self, read_from: fn(Bookmark) -> Feed.read) -> Progr
   // show whether a read got further, as the reading may have begun before them. Positions past the
   // goal don't count, or a feed that never sent a commit could keep the call going forever.
   var reached = Set<Position>()
+  var applied_count = 0
   loop {
     decreases (goal - @position(), goal + 1 - reached.size)
+    invariant applied_count == History.apply.calls.size and not has_applied(batch_limit)
+    invariant applied_count <= @position() - old @position()
     invariant every position in reached { position <= goal and @has_record_at(position) }
     invariant last Loader.read_page(reader, _) returned latest
       and identical(reader, self)
@@ -252,10 +276,11 @@ pub fn Loader.catch_up(edit self, read_from: fn(Bookmark) -> Feed.read) -> Progr
       .filter(position => position <= goal and not reached.has(position))
 
     spec earlier = self
-    @receive_all(take page.records)
+    applied_count += @receive_all(take page.records)
     proof @still_has_records_of(earlier)
     @cursor = page.next
     if @position() >= goal { return :caught_up }
+    if batch_limit is some(limit) and applied_count >= limit { return :more_to_read }
     if @position() > start {
       reached = Set()
     } else if further.is_empty() {
@@ -281,7 +306,10 @@ pub fn Loader.forget(edit self, cutoff: Moment, saved_position: Position) -> ign
   @history.forget(cutoff, saved_position)
 }
 
-fn Loader.receive_all(edit self, take records: List<Record>) fails Problem {
+// Returns how many batches the records completed.
+fn Loader.receive_all(edit self, take records: List<Record>) -> Size fails Problem {
+  claim if succeeds { result == History.apply.calls.size }
+  claim if succeeds { result <= @position() - old @position() }
   claim @history.continues(old @history, @policy)
   claim fails == Loader.receive failed _
   claim if fails { @holds_nothing() }
@@ -291,6 +319,7 @@ fn Loader.receive_all(edit self, take records: List<Record>) fails Problem {
     }
   }
 
+  var applied_count = 0
   for at, record in take records {
     // The records so far have kept the past, which the lemma below carries over to the next.
     invariant @history.continues(old @history, @policy)
@@ -298,10 +327,15 @@ fn Loader.receive_all(edit self, take records: List<Record>) fails Problem {
       if (old records)[..at].has(other) or (old self).has_seen(other) { @has_seen(other) }
     }
 
+    invariant applied_count == History.apply.calls.size
+    invariant applied_count <= @position() - old @position()
+
     // What keeps this history's past also keeps that of the one that the call began with.
     proof history.going_on_is_transitive(old @history, @history, @policy)
-    @receive(record)
+    if @receive(record) is :applied { applied_count += 1 }
   }
+
+  applied_count
 }
 
 internal fn Loader.read_page(self, read_from: fn(Bookmark) -> Feed.read) -> Page fails ReadError {
@@ -313,6 +347,11 @@ internal fn Loader.read_page(self, read_from: fn(Bookmark) -> Feed.read) -> Page
     :canceled => fail :canceled
     :malformed => fail :malformed
   }
+}
+
+// Whether there's a limit, and this call has applied that many batches.
+spec fn has_applied(batch_limit: BatchLimit?) -> Bool {
+  batch_limit is some(limit) and History.apply.calls.size >= limit
 }
 
 // Whether the record is at or below the last applied position, or is being held.

@@ -12,7 +12,7 @@ const policy = Policy { columns: Map.of_pairs([("tier", :overwritten), ("last_lo
 // one transaction.
 fn load(edit loader: Loader, saved_position: Position) -> List<Version> {
   match loader.catch_up(from => Feed.read("log.example.com", from)) {
-    :caught_up => {}
+    :caught_up | :more_to_read => {}  // Only a call with a limit says that there's more.
     :stalled => Console.print("The feed stopped in the middle of a batch.")
     :behind => Console.print("The log is behind the table. Was it reset, or is the host wrong?")
   }

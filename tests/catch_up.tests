@@ -1,11 +1,11 @@
-import versions { History, Loader, Progress, ReadError }
+import versions { BatchLimit, History, Loader, Progress, ReadError }
 import versions/feed { Bookmark, Feed, Page, Record, delete, insert, update }
 import ../samples { city, commit, day, event }
 
 with feed
 
-fn catch_up(edit loader: Loader) -> Progress {
-  loader.catch_up(from => Feed.read("log.example.com", from))
+fn catch_up(edit loader: Loader, batch_limit: BatchLimit? = none) -> Progress {
+  loader.catch_up(from => Feed.read("log.example.com", from), batch_limit)
 }
 
 fn commit_two_batches() {
@@ -171,4 +171,41 @@ test "nothing is taken in from a log that's behind" {
 test "a head that equals the position is caught up with" {
   var loader = Loader.resume(History.restore(500, []))
   expect loader.catch_up(_ => :page(Page { records: [], head: 500 })) == :caught_up
+}
+
+fn commit_three_inserts() {
+  for key in ["ann", "bo", "cy"] { Feed.commit(day(1), [insert(key, [])]) }
+}
+
+test "a call that has applied its limit says that there's more, and the next goes on" {
+  commit_three_inserts()
+  var loader = Loader()
+  expect catch_up(edit loader, batch_limit: 2) == :more_to_read and loader.position() == 40
+  expect catch_up(edit loader, batch_limit: 2) == :caught_up and loader.position() == 60
+  expect Feed.read.calls.size == 3
+}
+
+test "a call that reaches the head is caught up, even at its limit" {
+  commit_three_inserts()
+  var loader = Loader()
+  expect catch_up(edit loader, each(3, 4, Int.max_value())) == :caught_up
+  expect loader.position() == 60
+}
+
+test "a limit counts batches, and not pages" {
+  commit_three_inserts()
+  Feed.limit_pages(1)
+  var loader = Loader()
+  expect catch_up(edit loader, batch_limit: 1) == :more_to_read and loader.position() == 20
+}
+
+test "a call that's stopped short of its limit is stalled" {
+  commit_three_inserts()
+  Feed.stop_in(batch: 2)
+  var loader = Loader()
+  expect catch_up(edit loader, batch_limit: 2) == :stalled and loader.position() == 20
+
+  // The batch that it began counts for the call that finishes it.
+  Feed.heal()
+  expect catch_up(edit loader, batch_limit: 1) == :more_to_read and loader.position() == 40
 }

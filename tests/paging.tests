@@ -145,3 +145,35 @@ test "a batch that never ends doesn't keep the call from returning" {
 
   expect progress == :stalled and reads == 51 and loader.history == History()
 }
+
+type SmallLimit = Int where 1 <= it <= 4
+
+test "a call ends with the page that reaches its limit, and no limit changes the history" (
+  batch_sizes: List<BatchSize>,
+  page_size: PageSize,
+  limit: SmallLimit,
+  seed: Int,
+) {
+  Feed.reorder(seed)
+  records = log_of(batch_sizes)
+
+  // How many records have been sent when each batch is whole.
+  var ends = List<Int>()
+  for size in batch_sizes { ends.push((ends.last() else 0) + size + 1) }
+
+  var log = PagedLog { records, head: Feed.head }, loader = Loader()
+  loop {
+    needed = ends.filter(end => end > log.sent).get(limit - 1) else records.size
+    progress = loader.catch_up(from => log.page(from, page_size), limit)
+    expect log.sent == min(needed.round_up(page_size), records.size)
+    expect loader.history == history_of(records[..log.sent])
+    expect progress == if log.sent == records.size { :caught_up } else { :more_to_read }
+    if progress is :caught_up { break }
+  }
+}
+
+test "a limit of 1 is caught up in one call, if one page has every batch" {
+  var log = PagedLog { records: log_of([1, 1, 1]), head: 60 }, loader = Loader()
+  expect loader.catch_up(from => log.page(from, 6), batch_limit: 1) == :caught_up
+  expect loader.position() == 60
+}
