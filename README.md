@@ -43,17 +43,18 @@ If `catch_up` fails, this example saves nothing, and the next run reads it all a
 A `Version` has a `key`, its `columns`, a `start` and an `end`, which is `:open`, `:replaced(stamp)` or `:deleted(stamp)`. A start or a stamp is a commit's position and time, unless the clock has slipped (see below). Its `last_overwrite` is the position of the latest commit that overwrote it, or none. Save that with the rest of the row, and leave it out for a row that was saved without one. The history is kept in memory. It knows only the rows that it was restored from and those loaded since, so if you left older ones out or had them forgotten, `as_of` gives none for their time and `changed_after(0)` lacks them.
 
 ## A loader that keeps running
-This one outlasts a failed read or a failed save, and tries again a minute later. At a refused batch, it saves the batches before it and fails with that problem. Begin with the table's position, and a loader that was resumed from that table, or with 0 and a new loader.
+This one saves and forgets after every 500 batches, so it never holds a whole backlog unsaved. It outlasts a failed read or a failed save, and tries again a minute later. At a refused batch, it saves the batches before it and fails with that problem. Begin with the table's position, and a loader that was resumed from that table, or with 0 and a new loader.
 
 ```stet
 // Runs until it's canceled or a batch is refused. `saved_position` is the table's, and the loader
 // may be ahead of it. To start again with the same loader, pass both as they were left.
 fn keep_loading(edit loader: Loader, edit saved_position: Position) fails Problem {
   loop {
-    var refusal: Problem? = none
+    var has_more = false, refusal: Problem? = none
     {
-      progress = loader.catch_up(from => Feed.read("log.example.com", from))
-      if progress is not :caught_up { Log.line("the feed is {progress}") }
+      progress = loader.catch_up(from => Feed.read("log.example.com", from), batch_limit: 500)
+      has_more = progress is :more_to_read
+      if progress is :stalled | :behind { Log.line("the feed is {progress}") }
     } catch failure {
       match failure {
         ReadError(:canceled) => return
@@ -73,7 +74,7 @@ fn keep_loading(edit loader: Loader, edit saved_position: Position) fails Proble
     // Lookups for the last three days still give the same answers.
     dropped = loader.forget(Clock.now() - 72h, saved_position)
     Log.line("forgot {dropped} versions")
-    if Timer.sleep(1m) is not :woke { return }
+    if not has_more and Timer.sleep(1m) is not :woke { return }
   }
 }
 
@@ -200,7 +201,7 @@ The proofs are about the history in memory, and take what you give it on trust. 
 ## What's only tested
 - That each key's latest row is enough to restore from and go on loading.
 - That a whole run of saves, restarts and replays under one policy leaves the same table as an unbroken one. Saving, restoring, replaying and forgetting are each proved, as above.
-- The running loader above. A test runs that very code with failed reads, failed saves, cancels and a refused batch, and compares its table with an unbroken run's.
+- The running loader above. Tests run that very code with a backlog, failed reads, failed saves, cancels and a refused batch, and compare its table with an unbroken run's.
 - Which `Problem`, `ReadError` or `RestoreError` a refusal gives, and its message.
 - That neither a limit nor where the pages end changes the history, and that a call after a stall or a failed read goes on from the last page's cursor.
 - The fake feed, and that `catch_up` gets all the way through a feed with its faults. A loader that faces replays, reordering, short pages, a slipping clock, stops and restarts is compared with a model that takes snapshots of the source table, with no policy and with drawn ones. So is one whose policy changes at each restart, and one that forgets, saved or not.

@@ -14,10 +14,11 @@ with Table = FakeTable {}, Log = FakeLog.new()
 // may be ahead of it. To start again with the same loader, pass both as they were left.
 fn keep_loading(edit loader: Loader, edit saved_position: Position) fails Problem {
   loop {
-    var refusal: Problem? = none
+    var has_more = false, refusal: Problem? = none
     {
-      progress = loader.catch_up(from => Feed.read("log.example.com", from))
-      if progress is not :caught_up { Log.line("the feed is {progress}") }
+      progress = loader.catch_up(from => Feed.read("log.example.com", from), batch_limit: 500)
+      has_more = progress is :more_to_read
+      if progress is :stalled | :behind { Log.line("the feed is {progress}") }
     } catch failure {
       match failure {
         ReadError(:canceled) => return
@@ -37,7 +38,7 @@ fn keep_loading(edit loader: Loader, edit saved_position: Position) fails Proble
     // Lookups for the last three days still give the same answers.
     dropped = loader.forget(Clock.now() - 72h, saved_position)
     Log.line("forgot {dropped} versions")
-    if Timer.sleep(1m) is not :woke { return }
+    if not has_more and Timer.sleep(1m) is not :woke { return }
   }
 }
 
@@ -186,6 +187,21 @@ test "the loop saves a backlog as it goes, and doesn't wait while there's more t
   job.run_for(30s)
   expect Table.saved_positions == [10_000, 20_000, 24_000] and Table.rows.size == 1200
   expect job.loader.history.changed_after(0).size == 1
+}
+
+test "a cancel ends the loop in the middle of a backlog" {
+  commit_backlog(1200)
+  var job = Job {}
+  tasks.cancel_when(
+    () => keep_loading(edit job.loader, edit job.saved_position),
+    () => {
+      while Table.saved_positions.is_empty() and Timer.sleep(1ms) is :woke {}
+    },
+  )
+
+  expect Table.position < Feed.head
+  job.run_for(30s)
+  expect Table.position == Feed.head and Table.rows.size == 1200
 }
 
 type Hundreds = Int where 0 <= it <= 12
