@@ -123,6 +123,19 @@ test "a page of nothing but repeats stalls one call, and the next goes on from i
   expect loader.history == history_of(log.records)
 }
 
+test "a new loader gets past a producer's retry of a whole page" {
+  Feed.commit(day(1), List.filled_by(100, number => insert("customer {number}", [])))
+  records = batch_after(0)
+  var log = PagedLog { records: records[..100] + records, head: 1010 }, loader = Loader(), reads = 0
+  progress = loader.catch_up(from => {
+    reads += 1
+    log.page(from, 100)
+  })
+
+  expect progress == :caught_up and loader.position() == 1010 and reads == 3
+  expect loader.history.changed_after(0).size == 100
+}
+
 test "a feed that only moves its cursor doesn't keep the call from returning" {
   log = two_batches()
   records = log.records[..each(0, 2, 5)].list()
