@@ -8,6 +8,7 @@ with feed
 
 type BatchSize = Int where 0 <= it <= 8
 type PageSize = Int where 1 <= it <= 12
+type SmallLimit = Int where 1 <= it <= 4
 
 fn batch_after(after: Position) -> List<Record> {
   :page(page) =
@@ -136,6 +137,32 @@ test "a new loader gets past a producer's retry of a whole page" {
   expect loader.history.changed_after(0).size == 100
 }
 
+// After the record at `at`, the producer sends the last `length` again, this many times.
+data Retry { at: Size, length: PageSize, times: SmallLimit }
+
+test "wherever a log repeats itself, a new loader gets through it in one call" (
+  batch_sizes: List<BatchSize>,
+  retries: List<Retry>,
+  page_size: PageSize,
+  seed: Int,
+) {
+  Feed.reorder(seed)
+  records = log_of(batch_sizes)
+
+  var log = PagedLog { records: [], head: Feed.head }, loader = Loader()
+  for at, record in records {
+    log.records.push(record)
+    if retries.first_where(retry => retry.at % records.size == at) is some(retry) {
+      for _ in 0..retry.times {
+        log.records.extend(records[..at + 1].last_items(retry.length))
+      }
+    }
+  }
+
+  expect loader.catch_up(from => log.page(from, page_size)) == :caught_up
+  expect loader.history == history_of(records)
+}
+
 test "a feed that only moves its cursor doesn't keep the call from returning" {
   log = two_batches()
   records = log.records[..each(0, 2, 5)].list()
@@ -158,8 +185,6 @@ test "a batch that never ends doesn't keep the call from returning" {
 
   expect progress == :stalled and reads == 51 and loader.history == History()
 }
-
-type SmallLimit = Int where 1 <= it <= 4
 
 test "a call ends with the page that reaches its limit, and no limit changes the history" (
   batch_sizes: List<BatchSize>,
