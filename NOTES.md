@@ -40,7 +40,8 @@
 - A record at or below the last applied position is skipped without a look at what it holds.
 - A commit that doesn't follow the last applied one is refused as a `gap` when it arrives, even if its batch isn't whole. So is the commit of a batch that the saved position falls inside.
 - After a refusal, the records that were being held are dropped with the cursor, so their batch has to be read again.
-- A read gets further if it completes a batch, or has a record at a position that this call hasn't read since it last applied one. Records past the first page's head don't count, and nor does a cursor that moves, since either could go on forever. So a page of nothing but repeats gives `:stalled`, and the same loader goes on from that page at its next call.
+- A read gets further if it completes a batch, or has a record at a position that this call hasn't read since it last applied one. Records past the first page's head don't count, since they could go on forever.
+- A read that gets no further gives `:stalled`, unless its page has records and gives a cursor other than the one that the read was given. The 1,000th such read in a row gives it too. The count starts again in each call, and at each read that gets further. After a stall, the same loader goes on from that page.
 - While README.md's running loader can't save, it reads no more. It holds a refusal back until the batches before it are saved. A cancel ends it with no failure and no last save.
 - Every batch that a call applies counts toward its limit, even an empty one or one that an earlier call began. Each call has its own count, and its own first page's head.
 - A read has 30 seconds. Part of a page that arrives as they run out is still used.

@@ -32,7 +32,7 @@ If `catch_up` fails, this example saves nothing, and the next run reads it all a
 | Call | What it does |
 |-|-|
 | `Loader(policy)`, `Loader.resume(history, policy)` | Starts at the log's beginning, or from a history. With no policy, every column is versioned. |
-| `loader.catch_up(read_from)` | Reads until it has all that the log had at the first read, or a read gets no further. |
+| `loader.catch_up(read_from)` | Reads until it has all that the log had at the first read, or the reads get no further. |
 | `loader.catch_up(read_from, batch_limit: n)` | Also returns after the page in which it has applied n batches, where n is 1 or more. It takes in all of that page. If it's still short of the head, it says `:more_to_read`, and the next call goes on from there. |
 | `loader.receive(record)` | Takes in one record, for a feed that is pushed to you. |
 | `loader.forget(cutoff, saved_position)` | Drops from memory the saved versions that ended at or before the cutoff, and returns how many. |
@@ -127,7 +127,7 @@ If the first page's `head` is below the loader's position, `catch_up` says `:beh
 You provide the `Feed` port, whose one operation, `read(host, from)`, dials your log's host and returns a `Page` within 30 seconds. [demo/main.stet](demo/main.stet) is a whole program with a provider, which `stet build demo/main.stet` builds. A provider has to do these things:
 - **Begin at `from.cursor`.** If there's none, or you can't use it because it has expired or is from another log, begin with the batch that follows the commit at `from.after`.
 - **Say where the page ended, in `next`.** The page may end anywhere, and the next read gets `next` back as its cursor. It's any text that lets you go on without leaving a record out, such as an offset or your log's page token. The last record's position won't do if records can be out of order. An empty page gives back the cursor that it got, and a page that ends between batches needs none.
-- **Send at least one new record, if there is one.** Repeats may come on top. A page that only has what this call has already read makes `catch_up` say `:stalled`.
+- **Send a new record if there is one, or move the cursor past some repeats.** You needn't know which records are repeats. A read that gets no further makes `catch_up` say `:stalled`, unless its page has records and a `next` other than the cursor that it was given. **The 1,000th such read in a row stalls it too.** The same loader goes on from there, but a restart would meet those repeats again, and needs larger pages to get past them.
 - **Give the position of the log's latest commit as `head`,** however early the page ends.
 
 ## Testing your loader
@@ -174,7 +174,7 @@ These hold for any policy, records, rows and answers from the feed, whenever the
 **Catching up,** as `loader.catch_up(from => Feed.read(host, from))`, with any limit or none, whatever the reads answer
 - The position never goes back and the past is kept, even if the call fails.
 - It says `:behind` just when the `head` of the first page is below the position, and then the loader is as it was.
-- Otherwise it says `:caught_up` just when the position has reached that head. It says `:stalled` only if its last read completed no batch, and had no record at a new position up to that head.
+- Otherwise it says `:caught_up` just when the position has reached that head. It says `:stalled` only if its last read completed no batch, and had no record at a new position up to that head. Unless it has made at least 1,000 reads, that page was also empty or gave no new cursor.
 - Once it has applied its limit of batches, it reads no further page. It says `:more_to_read` just when it has done that and is short of the head, and the loader then has the last page's cursor. With no limit, it never says so.
 - If it says `:caught_up`, `:more_to_read` or `:stalled`, it has taken in every record that it read, and no others. That it takes them in the order they came, so that a sound feed isn't refused, is only tested.
 - Each read is given the last applied position, and each after a call's first is given the cursor of the page before. After a refusal, the next read is given none.
@@ -203,6 +203,7 @@ The proofs are about the history in memory, and take what you give it on trust. 
 - That a whole run of saves, restarts and replays under one policy leaves the same table as an unbroken one. Saving, restoring, replaying and forgetting are each proved, as above.
 - The running loader above. Tests run that very code with a backlog, failed reads, failed saves, cancels and a refused batch, and compare its table with an unbroken run's.
 - Which `Problem`, `ReadError` or `RestoreError` a refusal gives, and its message.
+- That a call stalls at just the 1,000th read in a row that only moves the cursor past repeats, and gets through shorter runs of them.
 - That neither a limit nor where the pages end changes the history, and that a call after a stall or a failed read goes on from the last page's cursor.
 - The fake feed, and that `catch_up` gets all the way through a feed with its faults. A loader that faces replays, reordering, short pages, a slipping clock, stops and restarts is compared with a model that takes snapshots of the source table, with no policy and with drawn ones. So is one whose policy changes at each restart, and one that forgets, saved or not.
 - Speed. A script loads a million events, in one batch, in many, and from pages of one record, in a few seconds each. Another loads 100,000 customers and 500,000 updates, with a policy, without, and while saving and forgetting, in a second or two each. That forgetting frees the memory was only measured by hand.

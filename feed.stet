@@ -5,8 +5,9 @@ pub module
 import net { Host }
 
 pub port Feed {
-  // Reads the next page of the log on this host. The page may end anywhere, but has at least one
-  // new record if there is one, unless the feed is cut off. It may also repeat older records.
+  // Reads the next page of the log on this host. The page may end anywhere, and may repeat older
+  // records. Unless the feed is cut off, it has a new record if there is one, or else has repeats
+  // and a cursor that's past them.
   read(host: Host, from: Bookmark) dials host within 30s -> page(Page) | unavailable
 }
 

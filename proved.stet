@@ -119,13 +119,6 @@ pub fn catch_up_with_any_feed(
     last Feed.read(_, from) returned _ and from.after == loader.position()
   }
 
-  // It doesn't give up on a feed that's still sending records and moving on, short of 1,000 reads.
-  claim if succeeds and result is :stalled and Feed.read.calls.size < 1000 {
-    last Feed.read(_, from) returned answer
-      and page_in(answer) is some(final)
-      and (final.records.is_empty() or final.next is none or final.next == from.cursor)
-  }
-
   claim if succeeds and result is :more_to_read {
     batch_limit is some(limit) and History.apply.calls.size >= limit
   }

@@ -40,11 +40,15 @@ pub type Outcome =
 // Where a run of reads ended.
 pub type Progress =
   | caught_up
-  | stalled       // The log has more, but a read got no further. Try again later.
+  | stalled       // The log has more, but the reads got no further. Try again later.
   | behind        // The log's head is below the history. It lags, was reset, or is the wrong one.
   | more_to_read  // The call has applied its limit of batches, short of the head. Call again now.
 
 pub type BatchLimit = Int where it >= 1
+
+// How many reads in a row may get no further, as they page through repeats, before a call stalls.
+// A cursor could move forever.
+const max_idle_reads = 1000
 
 // A read of the feed gave no page. It's safe to try again.
 pub type ReadError = unavailable | timed_out | canceled | malformed
@@ -248,6 +252,12 @@ pub fn Loader.catch_up(
       }
   }
 
+  // It doesn't give up on a feed that's still sending records and moving on, short of 1,000 reads.
+  claim if succeeds and result is :stalled and Loader.read_page.calls.size < 1000 {
+    last Loader.read_page(reader, _) returned final
+      and (final.records.is_empty() or final.next is none or final.next == reader.cursor)
+  }
+
   var page = @read_page(read_from)
   goal = page.head
   if goal < @position() { return :behind }
@@ -256,9 +266,10 @@ pub fn Loader.catch_up(
   // show whether a read got further, as the reading may have begun before them. Positions past the
   // goal don't count, or a feed that never sent a commit could keep the call going forever.
   var reached = Set<Position>()
-  var applied_count = 0
+  var applied_count = 0, idle_reads = 0
   loop {
-    decreases (goal - @position(), goal + 1 - reached.size)
+    decreases (goal - @position(), goal + 1 - reached.size, max_idle_reads - idle_reads)
+    invariant 0 <= idle_reads < max_idle_reads and idle_reads < Loader.read_page.calls.size
     invariant applied_count == History.apply.calls.size and not has_applied(batch_limit)
     invariant applied_count <= @position() - old @position()
     invariant every position in reached { position <= goal and @has_record_at(position) }
@@ -275,6 +286,8 @@ pub fn Loader.catch_up(
       .map(record => record.position())
       .filter(position => position <= goal and not reached.has(position))
 
+    is_moving_on = not page.records.is_empty() and page.next is not none and page.next != @cursor
+
     spec earlier = self
     applied_count += @receive_all(take page.records)
     proof @still_has_records_of(earlier)
@@ -283,10 +296,13 @@ pub fn Loader.catch_up(
     if batch_limit is some(limit) and applied_count >= limit { return :more_to_read }
     if @position() > start {
       reached = Set()
+      idle_reads = 0
     } else if further.is_empty() {
-      return :stalled
+      idle_reads += 1
+      if not is_moving_on or idle_reads == max_idle_reads { return :stalled }
     } else {
       reached.extend(further)
+      idle_reads = 0
       proof pigeonhole_in_range(reached.keys(), position => position, 0, goal + 1)
     }
 

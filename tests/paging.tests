@@ -1,7 +1,9 @@
 // Checks that a loader gets through a log wherever its pages end.
 
 import versions { History, Loader }
-import versions/feed { Bookmark, Event, Feed, Page, Position, Record, delete, insert, update }
+import versions/feed {
+  Bookmark, Cursor, Event, Feed, Page, Position, Record, delete, insert, update,
+}
 import ../samples { day }
 
 with feed
@@ -116,12 +118,49 @@ test "a reading gets past records that the loader already has" {
   expect loader.history == history_of(log.records)
 }
 
-test "a page of nothing but repeats stalls one call, and the next goes on from it" {
+test "1,000 pages of repeats in a row stall one call, and the next goes on from them" {
   var log = two_batches(), loader = Loader()
-  log.records.insert(5, log.records[4])
-  expect loader.catch_up(from => log.page(from, 1)) == :stalled and log.sent == 6
-  expect loader.catch_up(from => log.page(from, 1)) == :caught_up and log.sent == 11
+  for _ in 0..1000 { log.records.insert(5, log.records[4]) }
+  expect loader.catch_up(from => log.page(from, 1)) == :stalled and log.sent == 1005
+  expect loader.catch_up(from => log.page(from, 1)) == :caught_up and log.sent == 1010
   expect loader.history == history_of(log.records)
+}
+
+test "a new record or a whole batch starts the count of repeats again" {
+  log = two_batches()
+  var repeating = PagedLog { records: [], head: 100 }, loader = Loader()
+  for record in log.records {
+    // A commit's first repeat gets further, as it hasn't been read since its batch was applied.
+    repeating.records.extend(List.filled(if record is :commit(_) { 1001 } else { 1000 }, record))
+  }
+
+  expect loader.catch_up(from => repeating.page(from, 1)) == :caught_up
+  expect loader.history == history_of(log.records)
+}
+
+// How many reads a call takes to stall, if each page has these records and the next of the cursors.
+fn reads_until_stalled(records: [Record], cursor_of: fn(Int) -> Cursor?) -> Int {
+  var loader = Loader(), reads = 0
+  progress = loader.catch_up(_ => {
+    reads += 1
+    :page(Page { records, head: 20, next: cursor_of(reads) })
+  })
+
+  expect progress == :stalled and loader.position() == 0
+  reads
+}
+
+test "a read that gets no further stalls at once, unless it has records and a new cursor" {
+  repeat = log_of([1])[..1].list()
+  expect reads_until_stalled(repeat, read => "{read}") == 1001
+  expect reads_until_stalled(repeat, read => "{read % 2}") == 1001
+  expect reads_until_stalled(repeat, _ => "same") == 2
+  expect reads_until_stalled(repeat, _ => none) == 2
+  expect reads_until_stalled([], read => "{read}") == 1
+
+  // The same holds partway through a run of repeats.
+  expect reads_until_stalled(repeat, read => "{min(read, 5)}") == 6
+  expect reads_until_stalled(repeat, read => if read <= 5 { "{read}" } else { none }) == 6
 }
 
 test "a new loader gets past a producer's retry of a whole page" {
@@ -165,14 +204,15 @@ test "wherever a log repeats itself, a new loader gets through it in one call" (
 
 test "a feed that only moves its cursor doesn't keep the call from returning" {
   log = two_batches()
-  records = log.records[..each(0, 2, 5)].list()
+  (record_count, expected_reads) = each((0, 1), (2, 1001), (5, 1002))
+  records = log.records[..record_count].list()
   var loader = Loader(), reads = 0
   progress = loader.catch_up(_ => {
     reads += 1
     :page(Page { records, head: log.head, next: "{reads}" })
   })
 
-  expect progress == :stalled and reads <= 3
+  expect progress == :stalled and reads == expected_reads
 }
 
 test "a batch that never ends doesn't keep the call from returning" {
@@ -183,7 +223,7 @@ test "a batch that never ends doesn't keep the call from returning" {
     :page(Page { records: [:event(event)], head: 50, next: "{reads}" })
   })
 
-  expect progress == :stalled and reads == 51 and loader.history == History()
+  expect progress == :stalled and reads == 1050 and loader.history == History()
 }
 
 test "a call ends with the page that reaches its limit, and no limit changes the history" (
