@@ -229,3 +229,15 @@ test "loaders in several tasks can read one fake at the same time" {
     expect tasks.map_index(3, _ => loaded()).all(loader => loader == expected)
   })
 }
+
+fn commit_inserts(count: Size) -> ignorable Int {
+  Feed.commit(day(1), List.filled_by(count, number => insert("customer {number}", [])))
+}
+
+test "a batch of 100,000 inserts is loaded from shuffled pages of one record, with replays" {
+  commit_inserts(100_000)
+  Feed.replay(5)
+  Feed.reorder(seed: 1)
+  Feed.limit_pages(1)
+  expect loaded().history.changed_after(0).size == 100_000
+}
