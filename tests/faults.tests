@@ -77,6 +77,15 @@ test "reordering stays within a batch, and can give any order" {
   expect orders.size == 24
 }
 
+test "a seed always gives these pages" {
+  commit_three_batches()
+  Feed.replay(2)
+  Feed.reorder(seed: 1)
+  Feed.limit_pages(1)
+  expect pages_read(30, 4) == [[20, 30, 40], [30, 40, 70], [40, 70, 60], [70, 60, 50]]
+  expect pages_read(50, 2) == [[40, 50, 70], [50, 70, 60]]
+}
+
 test "batches of one size aren't all shuffled alike" {
   for _ in 0..10 {
     Feed.commit(day(1), [delete("ann"), delete("bo"), delete("cy")])
@@ -240,4 +249,18 @@ test "a batch of 100,000 inserts is loaded from shuffled pages of one record, wi
   Feed.reorder(seed: 1)
   Feed.limit_pages(1)
   expect loaded().history.changed_after(0).size == 100_000
+}
+
+// If a read cost as much as its batch, this would run out of time.
+test "a small page of a large batch is quick, with any faults and from any position" {
+  batch = commit_inserts(100_000)
+  after = each(0, 500_000, Feed.head)
+  if each(true, false) { Feed.reorder(seed: 1) }
+  if each(true, false) { Feed.stop_in(batch) }
+  due = positions_read(after)
+
+  Feed.replay(each(0, 5))
+  Feed.limit_pages(1)
+  sent = pages_read(after, 100_001).flat_map(page => page.filter(position => position > after))
+  expect Set.of(sent).keys() == due
 }
