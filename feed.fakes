@@ -24,6 +24,8 @@ pub shared type FakeFeed {
   records: List<Record> = [],
   batches: List<LoggedBatch> = [],
   faults: Faults = Faults {},
+  // Each is worked out once, so that a small page doesn't cost as much as its whole batch.
+  deliveries: Map<Delivery, Frozen<List<Position>>> = Map(),
 }
 
 data LoggedBatch { end: Position, positions: List<Position> }
@@ -90,12 +92,12 @@ pub fn FakeFeed.heal(edit self) { @faults = Faults {} }
 
 pub FakeFeed is Feed {
   // A page has records of just one new batch, so that a loader has to keep reading.
-  fn read(self, _host: Host, from: Bookmark) -> Feed.read {
+  fn read(edit self, _host: Host, from: Bookmark) -> Feed.read {
     if sim.should_fail("the feed is unavailable") { return :unavailable }
 
     index = @batches.partition_point(batch => batch.end <= from.after)
     place = @place_in(index, from.cursor)
-    due = @delivered(index, place.seed).filter(position => position > from.after)
+    due = @delivered(index, place.seed, from.after)
     had = due.first_items(place.sent)
     fresh = due[had.size..].first_items(@faults.page_limit else due.size)
 
@@ -129,11 +131,13 @@ fn FakeFeed.place_in(self, index: Size, cursor: Cursor?) -> Place {
 
 // The positions that a replay sends again. They reach back from those that the reader has had of
 // the batch at this index.
-fn FakeFeed.repeats(self, next: Size, after: Position, had: [Position]) -> List<Position> {
+fn FakeFeed.repeats(edit self, next: Size, after: Position, had: [Position]) -> List<Position> {
   var latest_first = had.last_items(@faults.replay_count).reversed()
   for index in reverse 0..=next {
-    for position in @delivered(index, @faults.reorder_seed).reversed() {
-      if latest_first.size == @faults.replay_count { return latest_first.reversed() }
+    if latest_first.size == @faults.replay_count { break }
+    positions = @delivered(index, @faults.reorder_seed, after: 0)
+    for position in reverse positions.value {
+      if latest_first.size == @faults.replay_count { break }
       if position <= after { latest_first.push(position) }
     }
   }
@@ -141,22 +145,36 @@ fn FakeFeed.repeats(self, next: Size, after: Position, had: [Position]) -> List<
   latest_first.reversed()
 }
 
-// The positions that a reader can get of the batch at this index, in the order that they arrive.
-fn FakeFeed.delivered(self, index: Size, reorder_seed: Int?) -> List<Position> {
-  batch = @batches.get(index) else return []
-  var positions = copy batch.positions
-  if reorder_seed is some(seed) {
-    var rng = random.stream(seed, index)
+// The positions above `after` that a reader can get of the batch at this index, in the order that
+// they arrive.
+fn FakeFeed.delivered(
+  edit self,
+  index: Size,
+  seed: Int?,
+  after: Position,
+) -> Frozen<List<Position>> {
+  batch = @batches.get(index) else return Frozen.of([])
+  delivery = Delivery { index, seed, stop: @faults.stop, after }
+  @deliveries.get_or_insert_by(delivery, () => Frozen.of(delivery.arrange(batch.positions)))
+}
+
+// All that decides which of a batch's positions arrive, and in what order.
+data Delivery { index: Size, seed: Int?, stop: Stop?, after: Position }
+
+fn Delivery.arrange(self, logged: [Position]) -> List<Position> {
+  var positions = copy logged
+  if @seed is some(seed) {
+    var rng = random.stream(seed, @index)
     rng.shuffle(edit positions)
   }
 
-  if @faults.stop is some(stop) {
-    id = index + 1
+  if @stop is some(stop) {
+    id = @index + 1
     if id > stop.batch { return [] }
     if id == stop.batch { positions.truncate(max(positions.size - stop.missing, 0)) }
   }
 
-  positions
+  positions.filter(position => position > @after)
 }
 
 fn FakeFeed.is_cut_off(self, index: Size) -> Bool {

@@ -2,7 +2,9 @@
 
 import tasks
 import versions { Loader, Progress, ReadError }
-import versions/feed { Bookmark, Columns, Feed, Page, Position, Record, delete, insert, update }
+import versions/feed {
+  Bookmark, Columns, FakeFeed, Feed, Page, Position, Record, delete, insert, update,
+}
 import ../samples { city, day }
 
 with feed
@@ -263,4 +265,41 @@ test "a small page of a large batch is quick, with any faults and from any posit
   Feed.limit_pages(1)
   sent = pages_read(after, 100_001).flat_map(page => page.filter(position => position > after))
   expect Set.of(sent).keys() == due
+}
+
+type Few = Int where 0 <= it <= 3
+type Setting = commit(Few) | replay(Few) | reorder(Few) | stop(Few, Few) | limit_pages(Few) | heal
+
+// The log has to have three batches.
+fn Setting.apply_to(self, edit fake: FakeFeed) {
+  match self {
+    :commit(size) => fake.commit(day(1), List.filled(size, delete("ann")))
+    :replay(count) => fake.replay(count)
+    :reorder(seed) => fake.reorder(seed)
+    :stop(batch, missing) => fake.stop_in(batch % 3 + 1, missing + 1)
+    :limit_pages(limit) => fake.limit_pages(limit + 1)
+    :heal => fake.heal()
+  }
+}
+
+type Tens = Int where 0 <= it <= 15
+
+test "a page doesn't depend on the reads that the fake has answered before" (
+  steps: List<(Setting, Tens)>,
+) {
+  var used = FakeFeed(), never_read = FakeFeed(), from = Bookmark { after: 0 }
+  for _ in 0..3 {
+    Setting.commit(3).apply_to(edit used)
+    Setting.commit(3).apply_to(edit never_read)
+  }
+
+  for (setting, tens) in steps {
+    setting.apply_to(edit used)
+    setting.apply_to(edit never_read)
+    from.after = 10 * tens
+    answer = with Feed = edit used { Feed.read("log.example.com", from) }
+    expected = with Feed = copy never_read { Feed.read("log.example.com", from) }
+    expect answer == expected
+    if answer is :page(page) { from.cursor = page.next }
+  }
 }
