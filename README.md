@@ -129,6 +129,20 @@ You provide the `Feed` port, whose one operation, `read(host, from)`, dials your
 - **Say where the page ended, in `next`.** The page may end anywhere, and the next read gets `next` back as its cursor. It's any text that lets you go on without leaving a record out, such as an offset or your log's page token. The last record's position won't do if records can be out of order. An empty page gives back the cursor that it got, and a page that ends between batches needs none.
 - **Send a new record if there is one, or move the cursor past some repeats.** You needn't know which records are repeats. A read that gets no further makes `catch_up` say `:stalled`, unless its page has records and a `next` other than the cursor that it was given. **The 1,000th such read in a row stalls it too.** The same loader goes on from there, but a restart would meet those repeats again, and needs larger pages to get past them.
 - **Give the position of the log's latest commit as `head`,** however early the page ends.
+- **Answer `:canceled` if your request was interrupted,** as below. Then `catch_up` fails with `:canceled` if its task was canceled, and with `:timed_out` if the time ran out. If you answer `:unavailable`, both are reported as `:timed_out`, since the package would need a grant to tell them apart.
+
+```stet
+// `fetch_page` is yours. It asks the host for a page, or fails.
+LogClient is Feed {
+  fn read(self, host: Host, from: Bookmark) -> Feed.read {
+    page = fetch_page(host, from) catch _ {
+      return if tasks.is_canceled() { :canceled } else { :unavailable }
+    }
+
+    :page(page)
+  }
+}
+```
 
 ## Testing your loader
 A test that says `with feed` gets a fake feed. Its faults can be combined, and `heal` lifts them all.
@@ -202,7 +216,7 @@ The proofs are about the history in memory, and take what you give it on trust. 
 - That each key's latest row is enough to restore from and go on loading.
 - That a whole run of saves, restarts and replays under one policy leaves the same table as an unbroken one. Saving, restoring, replaying and forgetting are each proved, as above.
 - The running loader above. Tests run that very code with a backlog, failed reads, failed saves, cancels and a refused batch, and compare its table with an unbroken run's.
-- Which `Problem`, `ReadError` or `RestoreError` a refusal gives, and its message.
+- Which `Problem`, `ReadError` or `RestoreError` a refusal gives, and its message. The provider above is run with a cancel and with a timeout.
 - That a call stalls at just the 1,000th read in a row that only moves the cursor past repeats, and gets through shorter runs of them.
 - That neither a limit nor where the pages end changes the history, and that a call after a stall or a failed read goes on from the last page's cursor.
 - The fake feed, and that `catch_up` gets all the way through a feed with its faults. A loader that faces replays, reordering, short pages, a slipping clock, stops and restarts is compared with a model that takes snapshots of the source table, with no policy and with drawn ones. So is one whose policy changes at each restart, and one that forgets, saved or not.

@@ -7,7 +7,8 @@ import net { Host }
 pub port Feed {
   // Reads the next page of the log on this host. The page may end anywhere, and may repeat older
   // records. Unless the feed is cut off, it has a new record if there is one, or else has repeats
-  // and a cursor that's past them.
+  // and a cursor that's past them. If a request fails and `tasks.is_canceled()`, answer
+  // `:canceled`, or a cancel is reported as a timeout.
   read(host: Host, from: Bookmark) dials host within 30s -> page(Page) | unavailable
 }
 

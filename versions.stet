@@ -359,6 +359,7 @@ internal fn Loader.read_page(self, read_from: fn(Bookmark) -> Feed.read) -> Page
     // Part of a page is safe to use, and may be all that a slow feed ever delivers.
     :page(page) | :cut_short(:page(page)) => page
     :unavailable => fail :unavailable
+    // A cancel can cut a read short too, but asking whether it did would take a grant.
     :timed_out | :cut_short(_) => fail :timed_out
     :canceled => fail :canceled
     :malformed => fail :malformed

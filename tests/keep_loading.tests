@@ -6,6 +6,7 @@ import tasks
 import versions { Loader, Problem, ReadError, Version }
 import versions/feed { Bookmark, Change, Feed, Position, delete, insert, update }
 import ../samples { day }
+import ./readme { has_readme_example }
 
 with feed
 with Table = FakeTable {}, Log = FakeLog.new()
@@ -52,13 +53,10 @@ fn try_to_save(rows: [Version], position: Position) -> Bool {
   true
 }
 
-const readme: [u8] = embed "../README.md"
 const this_file: [u8] = embed "keep_loading.tests"
 
 test "the loop above is the one that README.md shows" {
-  blocks = readme.utf8_lossy().split_text("```").list()
-  shown = blocks.filter(block => block.contains("fn keep_loading("))
-  expect shown.size == 1 and this_file.contains(shown[0].trim_prefix("stet"))
+  expect has_readme_example(this_file, "fn keep_loading(")
 }
 
 port Table {
@@ -152,6 +150,14 @@ test "the loop outlasts a failed save, and loses no row" {
   var job = Job {}
   job.run_for(90s)
   expect saved_keys() == ["ann", "bob"] and Table.position == 40
+}
+
+test "a read that says it was canceled ends the loop at once" {
+  commit_ann_and_bob()
+  Feed.read.answer_next(:canceled)
+  var job = Job {}
+  keep_loading(edit job.loader, edit job.saved_position)
+  expect Feed.read.calls.size == 1 and Table.write never called
 }
 
 test "a loop that's started again with the same loader saves the rows that it had left unsaved" {

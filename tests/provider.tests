@@ -4,21 +4,32 @@ import net { Host }
 import tasks
 import versions { Loader, Progress, ReadError }
 import versions/feed { Bookmark, Feed, Page }
+import ./readme { has_readme_example }
 
 type LogClient {}
 
+// `fetch_page` is yours. It asks the host for a page, or fails.
 LogClient is Feed {
   fn read(self, host: Host, from: Bookmark) -> Feed.read {
-    page = fetch_page(host, from) catch _ { return :unavailable }
+    page = fetch_page(host, from) catch _ {
+      return if tasks.is_canceled() { :canceled } else { :unavailable }
+    }
+
     :page(page)
   }
 }
 
+const this_file: [u8] = embed "provider.tests"
+
+test "the provider above is the one that README.md shows" {
+  expect has_readme_example(this_file, "LogClient is Feed")
+}
+
 data RequestFailed {}
 
-// The log's host takes 100 seconds to fail.
-fn fetch_page(_host: Host, _from: Bookmark) -> Page {
-  _ = Timer.sleep(100s)
+// The log's host takes 100 seconds to fail, and any other fails at once.
+fn fetch_page(host: Host, _from: Bookmark) -> Page {
+  if host == "log.example.com" { _ = Timer.sleep(100s) }
   fail RequestFailed {}
 }
 
@@ -43,4 +54,29 @@ test "a read that isn't canceled fails as timed out after 30 seconds" with Feed 
   started = Clock.monotonic()
   expect catch_up(edit loader) fails :timed_out
   expect (Clock.monotonic() - started).seconds() == 30 and loader == Loader()
+}
+
+test "a read that meets its caller's deadline fails as timed out" with Feed = LogClient {} {
+  var loader = Loader()
+  expect tasks.limit_waits(5s, () => catch_up(edit loader)) fails :timed_out
+}
+
+test "a request that fails by itself is unavailable" with Feed = LogClient {} {
+  var loader = Loader()
+  expect loader.catch_up(from => Feed.read("down.example.com", from)) fails :unavailable
+}
+
+type AlwaysUnavailable {}
+
+AlwaysUnavailable is Feed {
+  fn read(self, host: Host, from: Bookmark) -> Feed.read {
+    :page(fetch_page(host, from) catch _ { return :unavailable })
+  }
+}
+
+// This is why README.md asks a provider to tell them apart.
+test "otherwise, a cancel and a timeout give one answer" with Feed = AlwaysUnavailable {} {
+  var loader = Loader()
+  expect catch_up_until_canceled(edit loader, each(1s, 1h)) fails :timed_out
+  expect Feed.read.calls.last()?.result is some(:cut_short(:unavailable)) and loader == Loader()
 }
