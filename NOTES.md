@@ -1,7 +1,7 @@
 # Notes
 
 ## Open questions
-- Should `forget` drop a version whose end hasn't been saved? The ticket says that only a version's end counts, but all its cases save first. Dropping one would take it out of the rows to save, so the table would lack it or keep it open for good, against rules 2 and 6. So the call also takes the saved position, and such a version stays until it's been saved and the loader is asked again.
+None.
 
 ## Rules that must always hold
 1. No event is applied twice. One at or below the last applied position is skipped, so replaying any prefix of the feed changes nothing.
