@@ -43,7 +43,7 @@ If `catch_up` fails, this example saves nothing, and the next run reads it all a
 A `Version` has a `key`, its `columns`, a `start` and an `end`, which is `:open`, `:replaced(stamp)` or `:deleted(stamp)`. A start or a stamp is a commit's position and time, unless the clock has slipped (see below). Its `last_overwrite` is the position of the latest commit that overwrote it, or none. Save that with the rest of the row, and leave it out for a row that was saved without one. The history is kept in memory. It knows only the rows that it was restored from and those loaded since, so if you left older ones out or had them forgotten, `as_of` gives none for their time and `changed_after(0)` lacks them.
 
 ## A loader that keeps running
-This one saves and forgets after every 500 batches, so it never holds a whole backlog unsaved. It outlasts a failed read or a failed save, and tries again a minute later. At a refused batch, it saves the batches before it and fails with that problem. Begin with the table's position, and a loader that was resumed from that table, or with 0 and a new loader.
+This one saves and forgets after every 500 batches, so it never holds a whole backlog unsaved. It outlasts a failed read or a failed save, and tries again a minute later. At a refused batch, it saves the batches before it and fails with that problem. Begin with the table's position and a loader that was resumed from it, or with `var saved_position: Position = 0` and a new loader. It also imports `Problem` and `ReadError` from the package.
 
 ```stet
 // Runs until it's canceled or a batch is refused. `saved_position` is the table's, and the loader
@@ -220,6 +220,6 @@ The proofs are about the history in memory, and take what you give it on trust. 
 - That a call stalls at just the 1,000th read in a row that only moves the cursor past repeats, and gets through shorter runs of them.
 - That neither a limit nor where the pages end changes the history, and that a call after a stall or a failed read goes on from the last page's cursor.
 - The fake feed, and that `catch_up` gets all the way through a feed with its faults. A loader that faces replays, reordering, short pages, a slipping clock, stops and restarts is compared with a model that takes snapshots of the source table, with no policy and with drawn ones. So is one whose policy changes at each restart, and one that forgets, saved or not.
-- Speed. A script loads a million events, in one batch, in many, and from pages of one record, in a few seconds each. Another loads 100,000 customers and 500,000 updates, with a policy, without, and while saving and forgetting, in a second or two each. That forgetting frees the memory was only measured by hand.
+- Speed. A script loads a million events, in one batch, in many, and from pages of one record, in a few seconds each. Another loads 100,000 customers and 500,000 updates, with a policy, without, and while saving and forgetting, in a second or two each. A third loads a backlog of 5 million changes to those customers, 500 batches a call, in about 15 seconds. That forgetting frees the memory was only measured by hand, and that backlog peaks at about 75 MB.
 
 That a record's position is above 0, and a commit's is above its `previous`, is checked at run time. Building a record that breaks either rule panics.
