@@ -43,7 +43,9 @@ If `catch_up` fails, this example saves nothing, and the next run reads it all a
 A `Version` has a `key`, its `columns`, a `start` and an `end`, which is `:open`, `:replaced(stamp)` or `:deleted(stamp)`. A start or a stamp is a commit's position and time, unless the clock has slipped (see below). Its `last_overwrite` is the position of the latest commit that overwrote it, or none. Save that with the rest of the row, and leave it out for a row that was saved without one. The history is kept in memory. It knows only the rows that it was restored from and those loaded since, so if you left older ones out or had them forgotten, `as_of` gives none for their time and `changed_after(0)` lacks them.
 
 ## A loader that keeps running
-This one saves and forgets after every 500 batches, so it never holds a whole backlog unsaved. It outlasts a failed read or a failed save, and tries again a minute later. At a refused batch, it saves the batches before it and fails with that problem. Begin with the table's position and a loader that was resumed from it, or with `var saved_position: Position = 0` and a new loader. It also imports `Problem` and `ReadError` from the package.
+This one saves and forgets after every 500 batches, so it never holds a whole backlog unsaved. It does keep the versions that ended in the last three days, so if those won't fit in memory, use a later cutoff. It outlasts a failed read or a failed save, and tries again a minute later. At a refused batch, it saves the batches before it and fails with that problem.
+
+Begin with the table's position and a loader that was resumed from it, or with `var saved_position: Position = 0` and a new loader. It also imports `Problem` and `ReadError` from the package.
 
 ```stet
 // Runs until it's canceled or a batch is refused. `saved_position` is the table's, and the loader
