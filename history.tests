@@ -32,13 +32,13 @@ test "several changes to a key become one version" {
     Version {
       key: "ann",
       columns: city("Oslo"),
-      start: stamp(10, 3),
-      end: :replaced(stamp(20, 5)),
+      start: stamp(10, day(3)),
+      end: :replaced(stamp(20, day(5))),
     },
-    Version { key: "ann", columns: city("Lima"), start: stamp(20, 5) },
+    Version { key: "ann", columns: city("Lima"), start: stamp(20, day(5)) },
   ]
   expect history.versions("bo")
-    == [Version { key: "bo", columns: city("Kyiv"), start: stamp(20, 5) }]
+    == [Version { key: "bo", columns: city("Kyiv"), start: stamp(20, day(5)) }]
 }
 
 test "an insert and then a delete leave nothing" {
@@ -82,7 +82,7 @@ test "a batch that is refused for one key changes no other" {
 test "an earlier date is accepted where no versions would overlap" {
   var history = ann_in_oslo()
   history.commit(2, [event(11, "bo", :insert), event(12, "ann", :update, city("Oslo"))])
-  expect history.current("bo")?.start == stamp(20, 2)
+  expect history.current("bo")?.start == stamp(20, day(2))
 }
 
 test "the rows to save are those that were opened or closed since the last save" {
@@ -131,7 +131,7 @@ test "a deleted latest version still stops a batch that is dated before the dele
   expect trimmed.commit(6, back) fails :time_went_back(1, "ann")
   trimmed.commit(7, back)
   expect trimmed.changed_after(30)
-    == [Version { key: "ann", columns: city("Lima"), start: stamp(40, 7) }]
+    == [Version { key: "ann", columns: city("Lima"), start: stamp(40, day(7)) }]
 }
 
 test "after a date far in the future, only a batch that changes its keys is refused" {
@@ -154,8 +154,8 @@ test "rows that no run of batches could leave are refused" {
     [lima, lima],
     [rome, rome],
     [Version { ..rome, end: :open }, lima],
-    [rome, Version { ..lima, start: stamp(40, 6) }],    // It starts before the other ends.
-    [Version { ..rome, end: :deleted(stamp(30, 4)) }],  // It ends before it starts.
+    [rome, Version { ..lima, start: stamp(40, day(6)) }],    // It starts before the other ends.
+    [Version { ..rome, end: :deleted(stamp(30, day(4))) }],  // It ends before it starts.
     [Version { ..rome, end: :deleted(rome.start) }],
   ]
 
@@ -166,23 +166,23 @@ test "rows that would make a replaced key seem deleted are refused" {
   [oslo, rome, lima] = ann_deleted_and_back().versions("ann").list() else panic("there are three")
   with_holes: List<List<Version>> = [
     [oslo, lima],
-    [oslo, Version { ..rome, start: stamp(20, 6) }],  // It starts a day after the other ends.
-    [oslo, Version { ..rome, start: stamp(25, 5) }],  // It starts at a later commit.
+    [oslo, Version { ..rome, start: stamp(20, day(6)) }],  // It starts a day after the other ends.
+    [oslo, Version { ..rome, start: stamp(25, day(5)) }],  // It starts at a later commit.
   ]
 
   expect History.restore(40, with_holes[each(0..3)]) fails :broken_sequence("ann")
 }
 
 test "a row at position 0 is refused, since the whole table would leave it out" {
-  row = Version { key: "ann", columns: city("Oslo"), start: stamp(0, 1) }
+  row = Version { key: "ann", columns: city("Oslo"), start: stamp(0, day(1)) }
   expect History.restore(each(0, 10), [row]) fails :starts_at_zero("ann")
 
-  first = Version { ..row, start: stamp(1, 1) }
+  first = Version { ..row, start: stamp(1, day(1)) }
   expect History.restore(1, [first]).changed_after(0) == [first]
 }
 
 fn overwritten_at(position: Position) -> Version {
-  Version { key: "ann", columns: city("Oslo"), start: stamp(20, 1), last_overwrite: position }
+  Version { key: "ann", columns: city("Oslo"), start: stamp(20, day(1)), last_overwrite: position }
 }
 
 test "a restored row is one to save since any position before its last overwrite" {
@@ -202,8 +202,8 @@ test "a row's last overwrite has to be strictly after its start" {
 }
 
 test "a row's last overwrite has to be strictly before its end" {
-  end: End = each(:deleted(stamp(90, 2)), :replaced(stamp(90, 2)))
-  next = Version { key: "ann", columns: city("Rome"), start: stamp(90, 2) }
+  end: End = each(:deleted(stamp(90, day(2))), :replaced(stamp(90, day(2))))
+  next = Version { key: "ann", columns: city("Rome"), start: stamp(90, day(2)) }
   late = Version { ..overwritten_at(each(90, 91, 101)), end }
   expect History.restore(100, [late, next]) fails :broken_sequence("ann")
 

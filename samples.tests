@@ -26,10 +26,9 @@ pub fn event(
 }
 
 pub fn day(number: Int) -> Moment { Moment.epoch() + 24h * number }
+pub fn at(seconds: Int) -> Moment { Moment.from_seconds(seconds) }
 
-pub fn stamp(position: Position, day_number: Int) -> Stamp {
-  Stamp { position, time: day(day_number) }
-}
+pub fn stamp(position: Position, time: Moment) -> Stamp { Stamp { position, time } }
 
 pub fn commit(
   previous: Position,

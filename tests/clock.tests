@@ -1,13 +1,10 @@
 // Checks what a loader makes of a log whose clock steps back.
 
-import versions { History, Loader, Stamp, Version }
-import versions/feed { Change, Feed, Position, delete, insert, update }
-import ../samples { city }
+import versions { History, Loader, Version }
+import versions/feed { Change, Feed, delete, insert, update }
+import ../samples { at, city, stamp }
 
 with feed
-
-fn at(seconds: Int) -> Moment { Moment.from_seconds(seconds) }
-fn stamp(position: Position, seconds: Int) -> Stamp { Stamp { position, time: at(seconds) } }
 
 fn load(edit loader: Loader, seconds: Int, changes: [Change]) {
   Feed.commit(at(seconds), changes)
@@ -30,12 +27,12 @@ test "a change that's dated a little early takes the time of its key's last one"
     Version {
       key: "ann",
       columns: city("Oslo"),
-      start: stamp(20, 1000),
-      end: :replaced(stamp(50, 1000)),
+      start: stamp(20, at(1000)),
+      end: :replaced(stamp(50, at(1000))),
     },
-    Version { key: "ann", columns: city("Rome"), start: stamp(50, 1000) },
+    Version { key: "ann", columns: city("Rome"), start: stamp(50, at(1000)) },
   ]
-  expect history.current("bob")?.start == stamp(50, 999)
+  expect history.current("bob")?.start == stamp(50, at(999))
   expect history.as_of("ann", at(999)) is none
   expect history.as_of("ann", at(1000))?.columns == city("Rome")
 }
@@ -44,11 +41,11 @@ test "the clock may slip by 300 seconds, even across a delete and a restart, and
   var loader = ann_in_oslo_from_1000()
   load(edit loader, 700, [delete("ann")])
   rows = loader.history.changed_after(0)
-  expect rows.map(row => row.end) == [:deleted(stamp(40, 1000))]
+  expect rows.map(row => row.end) == [:deleted(stamp(40, at(1000)))]
 
   loader = Loader.resume(History.restore(40, rows))
   load(edit loader, 700, [insert("ann", [("city", "Oslo")])])
-  expect loader.history.current("ann")?.start == stamp(60, 1000)
+  expect loader.history.current("ann")?.start == stamp(60, at(1000))
 
   before = loader.history
   expect load(edit loader, 699, [

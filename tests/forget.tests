@@ -2,12 +2,9 @@
 
 import versions { History, Loader, Progress, Stamp, Version }
 import versions/feed { Bookmark, Change, Feed, Position, delete, insert, update }
-import ../samples { city, row, usual_policy }
+import ../samples { at, city, row, stamp, usual_policy }
 
 with feed
-
-fn at(seconds: Int) -> Moment { Moment.from_seconds(seconds) }
-fn stamp(position: Position, seconds: Int) -> Stamp { Stamp { position, time: at(seconds) } }
 
 fn load(edit loader: Loader, seconds: Int, changes: [Change]) {
   Feed.commit(at(seconds), changes)
@@ -21,10 +18,10 @@ fn stay(name: Str, start: Stamp, end: Stamp) -> Version {
   Version { key: "ann", columns: city(name), start, end: :replaced(end) }
 }
 
-const oslo = stay("Oslo", stamp(20, 100), stamp(40, 200))
-const rome = stay("Rome", stamp(40, 200), stamp(60, 300))
-const lima = stay("Lima", stamp(60, 300), stamp(80, 400))
-const pune = Version { key: "ann", columns: city("Pune"), start: stamp(80, 400) }
+const oslo = stay("Oslo", stamp(20, at(100)), stamp(40, at(200)))
+const rome = stay("Rome", stamp(40, at(200)), stamp(60, at(300)))
+const lima = stay("Lima", stamp(60, at(300)), stamp(80, at(400)))
+const pune = Version { key: "ann", columns: city("Pune"), start: stamp(80, at(400)) }
 
 fn ann_in_four_cities() -> Loader {
   var loader = Loader()
@@ -69,10 +66,10 @@ test "a cutoff in the future leaves the open version, and isn't remembered" {
   expect loader == before
 
   load(edit loader, 500, [move_ann("Kyiv")])
-  closed = Version { ..pune, end: :replaced(stamp(100, 500)) }
+  closed = Version { ..pune, end: :replaced(stamp(100, at(500))) }
   expect loader.history.as_of("ann", at(450)) == closed
   expect loader.history.changed_after(80)
-    == [closed, Version { key: "ann", columns: city("Kyiv"), start: stamp(100, 500) }]
+    == [closed, Version { key: "ann", columns: city("Kyiv"), start: stamp(100, at(500)) }]
 }
 
 test "forgetting in the middle of a batch keeps the records that are held" {
@@ -115,7 +112,7 @@ test "a deleted version is dropped too" {
   load(edit loader, 300, [insert("bob", [])])
   expect loader.forget(at(250), saved_position: 60) == 1
   expect loader.history.versions("bob")
-    == [Version { key: "bob", columns: Map(), start: stamp(60, 300) }]
+    == [Version { key: "bob", columns: Map(), start: stamp(60, at(300)) }]
   expect loader.history.as_of("bob", at(150)) is none
 }
 
@@ -125,7 +122,7 @@ test "an open version stays, however long ago it was overwritten" {
   load(edit loader, 200, [update("ann", [("email", "a2")])])
   expect loader.forget(at(1000), saved_position: 40) == 0
 
-  ann = Version { key: "ann", columns: row([("email", "a2")]), start: stamp(20, 100) }
+  ann = Version { key: "ann", columns: row([("email", "a2")]), start: stamp(20, at(100)) }
   expect loader.history.versions("ann") == [Version { ..ann, last_overwrite: 40 }]
 
   load(edit loader, 300, [update("ann", [("email", "a3")])])
@@ -146,7 +143,8 @@ test "a version stays until its end has been saved" {
 test "a delete stays until it has been saved" {
   var loader = bob_deleted_at(200)
   expect loader.forget(at(1000), saved_position: 20) == 0
-  expect loader.history.changed_after(20).map(version => version.end) == [:deleted(stamp(40, 200))]
+  expect loader.history.changed_after(20).map(version => version.end)
+    == [:deleted(stamp(40, at(200)))]
 }
 
 test "a key that stays deleted loses all of its versions" {
@@ -164,7 +162,7 @@ test "a key that comes back never overlaps a forgotten version in the table" {
   expect loader.forget(at(each(0, 5000)), saved_position: 40) == 0
 
   load(edit loader, each(700, 999, 1000), [insert("bob", [])])
-  expect loader.history.current("bob")?.start == stamp(60, 1000)
+  expect loader.history.current("bob")?.start == stamp(60, at(1000))
   expect History.restore(60, saved + loader.history.changed_after(40)).versions("bob").size == 2
 }
 
@@ -178,7 +176,7 @@ test "a forgotten delete has no say in the date of another key's change" {
   var loader = bob_deleted_at(1000)
   expect loader.forget(at(1000), saved_position: 40) == 1
   load(edit loader, 50, [insert("cy", [])])
-  expect loader.history.current("cy")?.start == stamp(60, 50)
+  expect loader.history.current("cy")?.start == stamp(60, at(50))
 }
 
 test "a version that was valid at no time goes by the end that it was given" {

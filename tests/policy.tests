@@ -1,13 +1,10 @@
 // Checks what a loader makes of overwritten and ignored columns.
 
-import versions { History, Loader, Policy, Stamp, Version }
-import versions/feed { Change, Feed, Position, delete, insert, update }
-import ../samples { city, row, usual_policy }
+import versions { History, Loader, Policy, Version }
+import versions/feed { Change, Feed, delete, insert, update }
+import ../samples { at, city, row, stamp, usual_policy }
 
 with feed
-
-fn at(seconds: Int) -> Moment { Moment.from_seconds(seconds) }
-fn stamp(position: Position, seconds: Int) -> Stamp { Stamp { position, time: at(seconds) } }
 
 fn load(edit loader: Loader, seconds: Int, changes: [Change]) {
   Feed.commit(at(seconds), changes)
@@ -22,7 +19,7 @@ fn insert_ann() -> Change {
 const oslo = Version {
   key: "ann",
   columns: row([("city", "Oslo"), ("email", "a2")]),
-  start: stamp(20, 100),
+  start: stamp(20, at(100)),
   last_overwrite: 60,
 }
 
@@ -47,18 +44,18 @@ test "an ignored column does nothing, and an overwritten one changes the open ve
 test "a closed version keeps its last overwrite, and the values from before its last batch" {
   var loader = ann_with_a_new_email()
   load(edit loader, 400, [update("ann", [("email", "a3")]), update("ann", [("city", "Rome")])])
-  closed = Version { ..oslo, end: :replaced(stamp(90, 400)) }
+  closed = Version { ..oslo, end: :replaced(stamp(90, at(400))) }
   rome = Version {
     key: "ann",
     columns: row([("city", "Rome"), ("email", "a3")]),
-    start: stamp(90, 400),
+    start: stamp(90, at(400)),
   }
 
   expect loader.history.changed_after(40) == [closed, rome]
 
   load(edit loader, 500, [update("ann", [("email", "a4")]), delete("ann")])
   expect loader.history.versions("ann")
-    == [closed, Version { ..rome, end: :deleted(stamp(120, 500)) }]
+    == [closed, Version { ..rome, end: :deleted(stamp(120, at(500))) }]
 }
 
 test "an overwrite goes by the net row, where null differs from absent" {
@@ -90,7 +87,7 @@ test "an overwrite has no time, and a batch that's refused for its date overwrit
   expect loader.history.current("ann")?.last_overwrite == 70
 
   load(edit loader, 1100, [update("ann", [("city", "Rome")])])
-  expect loader.history.current("ann")?.start == stamp(90, 1100)
+  expect loader.history.current("ann")?.start == stamp(90, at(1100))
 
   before = loader.history
   changes = [update("bob", [("email", "b1")]), update("ann", [("city", "Lima")])]
@@ -168,9 +165,9 @@ test "the kind for all the rest covers a column that turns up later" {
 
 test "with every column ignored, a version only says when its key existed" {
   var loader = ann_given_a_phone(Policy { rest: :ignored })
-  empty = Version { key: "ann", columns: Map(), start: stamp(20, 100) }
+  empty = Version { key: "ann", columns: Map(), start: stamp(20, at(100)) }
   expect loader.history.versions("ann") == [empty]
 
   load(edit loader, 300, [delete("ann")])
-  expect loader.history.versions("ann") == [Version { ..empty, end: :deleted(stamp(60, 300)) }]
+  expect loader.history.versions("ann") == [Version { ..empty, end: :deleted(stamp(60, at(300))) }]
 }
