@@ -1,12 +1,9 @@
-import versions { BatchLimit, History, Loader, Progress, ReadError }
-import versions/feed { Bookmark, Feed, Page, Record, delete, insert, update }
+import versions { History, Loader, ReadError }
+import versions/feed { Feed, Page, Record, delete, insert, update }
 import ../samples { city, commit, day, event }
+import ./support/fake_log { catch_up, commit_inserts, page_after }
 
 with feed
-
-fn catch_up(edit loader: Loader, batch_limit: BatchLimit? = none) -> Progress {
-  loader.catch_up(from => Feed.read("log.example.com", from), batch_limit)
-}
 
 fn commit_two_batches() {
   Feed.commit(day(1), [insert("ann", [("city", "Oslo")]), insert("bo", [("city", "Kyiv")])])
@@ -91,8 +88,7 @@ test "a read that fails partway keeps the batches before it" {
 
 test "a page that arrives as the time runs out is still used" {
   commit_two_batches()
-  :page(page) =
-    Feed.read("log.example.com", Bookmark { after: 0 }) else panic("the fake always answers")
+  page = page_after(0)
   var loader = Loader()
   expect loader.catch_up(_ => :cut_short(:page(page))) == :stalled
   expect loader.position() == 30
@@ -114,12 +110,8 @@ test "a history whose position is inside a batch is refused, and doesn't stall f
   expect catch_up(edit loader) fails :gap(applied: position, previous: 30)
 }
 
-fn commit_ten_inserts() -> ignorable Int {
-  Feed.commit(day(1), List.filled_by(10, number => insert("customer {number}", [])))
-}
-
 test "a batch that doesn't fit in one read is loaded" (seed: Int) {
-  commit_ten_inserts()
+  commit_inserts(10)
   Feed.limit_pages(5)
   var loader = Loader()
   expect catch_up(edit loader) == :caught_up and loader.position() == 110
@@ -135,7 +127,7 @@ test "a batch that doesn't fit in one read is loaded" (seed: Int) {
 
 test "a long batch that's cut off isn't saved, and is finished later or after a restart" {
   Feed.commit(day(1), [insert("ann", [("city", "Oslo")])])
-  long = commit_ten_inserts()
+  long = commit_inserts(10)
   Feed.limit_pages(3)
   Feed.stop_in(long)
   var loader = Loader()

@@ -1,16 +1,11 @@
 // Checks what a loader makes of a log whose clock steps back.
 
 import versions { History, Loader, Version }
-import versions/feed { Change, Feed, delete, insert, update }
+import versions/feed { delete, insert, update }
 import ../samples { at, city, stamp }
+import ./support/fake_log { load }
 
 with feed
-
-fn load(edit loader: Loader, seconds: Int, changes: [Change]) {
-  Feed.commit(at(seconds), changes)
-  progress = loader.catch_up(from => Feed.read("log.example.com", from))
-  expect progress == :caught_up
-}
 
 fn ann_in_oslo_from_1000() -> Loader {
   var loader = Loader()

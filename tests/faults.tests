@@ -1,11 +1,12 @@
 // Checks that each of the fake's faults really happens, and that a loader survives it.
 
 import tasks
-import versions { Loader, Progress, ReadError }
+import versions { Loader, ReadError }
 import versions/feed {
-  Bookmark, Columns, FakeFeed, Feed, Page, Position, Record, delete, insert, update,
+  Bookmark, Columns, Cursor, FakeFeed, Feed, Page, Position, Record, delete, insert, update,
 }
 import ../samples { city, day }
+import ./support/fake_log { catch_up, commit_inserts, page_after }
 
 with feed
 
@@ -21,25 +22,19 @@ fn commit_three_batches() {
 }
 
 fn positions_read(after: Position) -> List<Int> {
-  :page(page) =
-    Feed.read("log.example.com", Bookmark { after }) else panic("the fake always answers")
-  page.records.map(record => Int(record.position()))
+  page_after(after).records.map(record => Int(record.position()))
 }
 
 // The positions in each of this many pages, each read from where the one before it ended.
 fn pages_read(after: Position, count: Size) -> List<List<Int>> {
-  var from = Bookmark { after }, pages = List<List<Int>>()
+  var cursor: Cursor? = none, pages = List<List<Int>>()
   for _ in 0..count {
-    :page(page) = Feed.read("log.example.com", from) else panic("the fake always answers")
+    page = page_after(after, cursor)
     pages.push(page.records.map(record => Int(record.position())))
-    from.cursor = page.next
+    cursor = page.next
   }
 
   pages
-}
-
-fn catch_up(edit loader: Loader) -> Progress {
-  loader.catch_up(from => Feed.read("log.example.com", from))
 }
 
 fn loaded() -> Loader {
@@ -196,9 +191,7 @@ test "a loader waits at a stop, and finishes the batch when the feed goes on" (s
 fn long_page(after: Position, missing: Size) -> Feed.read {
   var records = List<Record>()
   for end in [0, 30, 70] {
-    :page(page) =
-      Feed.read("log.example.com", Bookmark { after: end }) else panic("the fake always answers")
-    if end >= after { records.extend(page.records) }
+    if end >= after { records.extend(page_after(end).records) }
   }
 
   :page(Page { records: records[..records.size - missing], head: Feed.head })
@@ -239,10 +232,6 @@ test "loaders in several tasks can read one fake at the same time" {
   simulate(only: [], () => {
     expect tasks.map_index(3, _ => loaded()).all(loader => loader == expected)
   })
-}
-
-fn commit_inserts(count: Size) -> ignorable Int {
-  Feed.commit(day(1), List.filled_by(count, number => insert("customer {number}", [])))
 }
 
 test "a batch of 100,000 inserts is loaded from shuffled pages of one record, with replays" {

@@ -1,16 +1,11 @@
 // Checks what a loader drops when it's told to forget, and what it keeps.
 
 import versions { History, Loader, Progress, Stamp, Version }
-import versions/feed { Bookmark, Change, Feed, Position, delete, insert, update }
+import versions/feed { Change, Feed, Position, delete, insert, update }
 import ../samples { at, city, row, stamp, usual_policy }
+import ./support/fake_log { catch_up, load, page_after }
 
 with feed
-
-fn load(edit loader: Loader, seconds: Int, changes: [Change]) {
-  Feed.commit(at(seconds), changes)
-  progress = loader.catch_up(from => Feed.read("log.example.com", from))
-  expect progress == :caught_up
-}
 
 fn move_ann(to: Str) -> Change { update("ann", [("city", to)]) }
 
@@ -61,7 +56,7 @@ test "a cutoff in the future leaves the open version, and isn't remembered" {
 
   before = loader
   Feed.replay(8)
-  expect loader.catch_up(from => Feed.read("log.example.com", from)) == :caught_up
+  expect catch_up(edit loader) == :caught_up
   expect Feed.read.calls.last()?.result is some(:page(page)) and page.records.size == 8
   expect loader == before
 
@@ -75,8 +70,7 @@ test "a cutoff in the future leaves the open version, and isn't remembered" {
 test "forgetting in the middle of a batch keeps the records that are held" {
   var loader = ann_in_four_cities()
   Feed.commit(at(500), [move_ann("Kyiv"), insert("bob", [])])
-  :page(page) =
-    Feed.read("log.example.com", Bookmark { after: 80 }) else panic("the fake always answers")
+  page = page_after(80)
 
   expect loader.receive(page.records[0]) == :held
   expect loader.forget(at(300), saved_position: 80) == 2
@@ -90,11 +84,11 @@ test "forgetting in the middle of a batch keeps the records that are held" {
 test "forgetting keeps the loader's place in the feed" {
   var loader = ann_in_four_cities()
   Feed.stop_in(Feed.commit(at(500), [move_ann("Kyiv"), insert("bob", [])]))
-  expect loader.catch_up(from => Feed.read("log.example.com", from)) == :stalled
+  expect catch_up(edit loader) == :stalled
   expect loader.forget(at(300), saved_position: 80) == 2
 
   Feed.heal()
-  expect loader.catch_up(from => Feed.read("log.example.com", from)) == :caught_up
+  expect catch_up(edit loader) == :caught_up
   expect Feed.read.calls.last()?.result is some(:page(page))
     and page.records.map(record => record.position()) == [110]
 }
@@ -203,7 +197,7 @@ test "a backlog of 600,000 changes is loaded with at most 150,000 versions in me
   var loader = Loader(), answers = List<Progress>()
   var saved_rows = Set<(Text, Position)>(), saved_position = 0
   for call in 1..=12 {
-    answers.push(loader.catch_up(from => Feed.read("log.example.com", from), batch_limit: 500))
+    answers.push(catch_up(edit loader, batch_limit: 500))
     expect loader.history.changed_after(0).size <= 150_000
 
     for version in loader.history.changed_after(saved_position) {

@@ -6,7 +6,8 @@ import tasks
 import versions { Loader, Problem, ReadError, Version }
 import versions/feed { Bookmark, Change, Feed, Position, delete, insert, update }
 import ../samples { day }
-import ./readme { has_readme_example }
+import ./support/fake_log { catch_up }
+import ./support/readme { has_readme_example }
 
 with feed
 with Table = FakeTable {}, Log = FakeLog.new()
@@ -259,7 +260,7 @@ data Unbroken { loader: Loader = Loader(), tables: Map<Position, List<Version>> 
 
 fn Unbroken.commit(edit self, edits: [Edit]) {
   Feed.commit(day(@tables.size), edits.map(each_edit => each_edit.change()))
-  progress = @loader.catch_up(from => Feed.read("log.example.com", from))
+  progress = catch_up(edit @loader)
   expect progress == :caught_up
   @tables[Feed.head] = in_order(@loader.history.changed_after(0))
 }

@@ -3,6 +3,7 @@
 import versions { ColumnKind, History, Loader, Policy, Problem, Version }
 import versions/feed { Change, Columns, Commit, Event, Feed, Missing, Operation }
 import ../samples { day }
+import ./support/fake_log { catch_up }
 
 with feed
 
@@ -35,13 +36,13 @@ data Round {
   slip: Slip,  // How many seconds slow the log's clock is.
   replay_count: u8,
   reorder_seed: Int?,
-  page_limit: SmallLimit?,
+  page_limit: SmallPageLimit?,
   missing: Missing?,  // How many records of the log's last batch are withheld.
   then: Sequel,
 }
 
 type Slip = Int where 0 <= it <= 300
-type SmallLimit = Int where 1 <= it <= 5
+type SmallPageLimit = Int where 1 <= it <= 5
 type Sequel = carry_on | save | restart
 
 type Cutoff = now | slipped(Slip) | yesterday | far_ahead
@@ -189,7 +190,7 @@ fn Warehouse.refresh(edit self, policy: Policy) {
   for row in @rows.values().sorted_by(row => row.start.position) { latest[row.key] = row }
 
   var loader = Loader.resume(History.restore(@position, latest.values()), policy)
-  _ = loader.catch_up(from => Feed.read("log.example.com", from))
+  _ = catch_up(edit loader)
   @save(loader.history)
 }
 
@@ -220,7 +221,7 @@ fn compare_with_model(kinds: Kinds, rounds: [Round], cutoffs: [Cutoff] = []) {
       whole_batches -= 1
     }
 
-    progress = loader.catch_up(from => Feed.read("log.example.com", from))
+    progress = catch_up(edit loader)
     expect (progress is :caught_up) == (whole_batches == ends.size - 1)
     expect loader.position() == ends[whole_batches]
     expect_rows(loader.history.changed_after(0), model.in_memory(whole_batches))

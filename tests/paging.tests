@@ -5,18 +5,14 @@ import versions/feed {
   Bookmark, Cursor, Event, Feed, Page, Position, Record, delete, insert, update,
 }
 import ../samples { day }
+import ./support/fake_log { commit_inserts, page_after }
 
 with feed
 
 type BatchSize = Int where 0 <= it <= 8
 type PageSize = Int where 1 <= it <= 12
-type SmallLimit = Int where 1 <= it <= 4
-
-fn batch_after(after: Position) -> List<Record> {
-  :page(page) =
-    Feed.read("log.example.com", Bookmark { after }) else panic("the fake always answers")
-  page.records
-}
+type SmallBatchLimit = Int where 1 <= it <= 4
+type RetryCount = Int where 1 <= it <= 4
 
 // Commits batches of these sizes to the fake, and returns their records in the order of arrival.
 // Each of three keys is inserted, updated and deleted in turn.
@@ -38,7 +34,7 @@ fn log_of(batch_sizes: [BatchSize]) -> List<Record> {
     )
 
     count += size
-    log.extend(batch_after(after))
+    log.extend(page_after(after).records)
   }
 
   log
@@ -78,8 +74,8 @@ test "where the pages end never changes the history" (
 }
 
 test "a batch of 200,000 inserts is loaded in one call, and each record is sent once" {
-  Feed.commit(day(1), List.filled_by(200_000, number => insert("customer {number}", [])))
-  var log = PagedLog { records: batch_after(0), head: Feed.head }, loader = Loader()
+  commit_inserts(200_000)
+  var log = PagedLog { records: page_after(0).records, head: Feed.head }, loader = Loader()
   expect loader.catch_up(from => log.page(from, 1000)) == :caught_up
   expect log.sent == 200_001 and loader.history.changed_after(0).size == 200_000
 }
@@ -164,8 +160,8 @@ test "a read that gets no further stalls at once, unless it has records and a ne
 }
 
 test "a new loader gets past a producer's retry of a whole page" {
-  Feed.commit(day(1), List.filled_by(100, number => insert("customer {number}", [])))
-  records = batch_after(0)
+  commit_inserts(100)
+  records = page_after(0).records
   var log = PagedLog { records: records[..100] + records, head: 1010 }, loader = Loader(), reads = 0
   progress = loader.catch_up(from => {
     reads += 1
@@ -177,7 +173,7 @@ test "a new loader gets past a producer's retry of a whole page" {
 }
 
 // After the record at `at`, the producer sends the last `length` again, this many times.
-data Retry { at: Size, length: PageSize, times: SmallLimit }
+data Retry { at: Size, length: PageSize, times: RetryCount }
 
 test "wherever a log repeats itself, a new loader gets through it in one call" (
   batch_sizes: List<BatchSize>,
@@ -229,7 +225,7 @@ test "a batch that never ends doesn't keep the call from returning" {
 test "a call ends with the page that reaches its limit, and no limit changes the history" (
   batch_sizes: List<BatchSize>,
   page_size: PageSize,
-  limit: SmallLimit,
+  limit: SmallBatchLimit,
   seed: Int,
 ) {
   Feed.reorder(seed)

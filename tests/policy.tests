@@ -3,14 +3,9 @@
 import versions { History, Loader, Policy, Version }
 import versions/feed { Change, Feed, delete, insert, update }
 import ../samples { at, city, row, stamp, usual_policy }
+import ./support/fake_log { catch_up, load }
 
 with feed
-
-fn load(edit loader: Loader, seconds: Int, changes: [Change]) {
-  Feed.commit(at(seconds), changes)
-  progress = loader.catch_up(from => Feed.read("log.example.com", from))
-  expect progress == :caught_up
-}
 
 fn insert_ann() -> Change {
   insert("ann", [("city", "Oslo"), ("email", "a1"), ("last_login", "1")])
@@ -108,7 +103,7 @@ test "an event with only ignored columns is waited for, but its date doesn't mat
     Feed.commit(at(-1000), [update("ann", [("email", "a3")]), update("ann", [("last_login", "3")])])
   Feed.reorder(each(0..12))
   Feed.stop_in(batch)
-  expect loader.catch_up(from => Feed.read("log.example.com", from)) == :stalled
+  expect catch_up(edit loader) == :stalled
   expect loader.history.versions("ann") == [oslo]
 
   Feed.heal()
@@ -122,7 +117,7 @@ test "an overwrite is still to be saved after a restore, and a replay doesn't un
   expect loader.history.changed_after(40) == [oslo]
 
   Feed.replay(6)
-  expect loader.catch_up(from => Feed.read("log.example.com", from)) == :caught_up
+  expect catch_up(edit loader) == :caught_up
   expect loader.position() == 60 and loader.history.versions("ann") == [oslo]
   expect History.restore(40, rows) fails :ahead_of_position("ann")
 }

@@ -2,9 +2,10 @@
 
 import net { Host }
 import tasks
-import versions { Loader, Progress, ReadError }
+import versions { Loader, Progress }
 import versions/feed { Bookmark, Feed, Page }
-import ./readme { has_readme_example }
+import ./support/fake_log { catch_up }
+import ./support/readme { has_readme_example }
 
 type LogClient {}
 
@@ -31,10 +32,6 @@ data RequestFailed {}
 fn fetch_page(host: Host, _from: Bookmark) -> Page {
   if host == "log.example.com" { _ = Timer.sleep(100s) }
   fail RequestFailed {}
-}
-
-fn catch_up(edit loader: Loader) -> Progress {
-  loader.catch_up(from => Feed.read("log.example.com", from))
 }
 
 fn catch_up_until_canceled(edit loader: Loader, time: Duration) -> Progress {

@@ -1,6 +1,6 @@
 // Lets a test check that the code that it runs is the code that README.md shows.
 
-const readme: [u8] = embed "../README.md"
+const readme: [u8] = embed "../../README.md"
 
 // Whether just one of README.md's examples has this text, and the source has all of that example.
 pub fn has_readme_example(source: [u8], text: Str) -> Bool {

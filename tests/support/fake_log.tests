@@ -1,0 +1,31 @@
+// Short ways to fill the fake feed, read it and load from it, for a test that says `with feed`.
+
+import versions { BatchLimit, Loader, Progress }
+import versions/feed { Bookmark, Change, Cursor, Feed, Page, Position, insert }
+import ../../samples { at, day }
+
+with feed
+
+pub fn catch_up(edit loader: Loader, batch_limit: BatchLimit? = none) -> Progress {
+  loader.catch_up(from => Feed.read("log.example.com", from), batch_limit)
+}
+
+// Commits one batch at this time, and has the loader catch up.
+pub fn load(edit loader: Loader, seconds: Int, changes: [Change]) {
+  Feed.commit(at(seconds), changes)
+  progress = catch_up(edit loader)
+  expect progress == :caught_up
+}
+
+pub fn page_after(after: Position, cursor: Cursor? = none) -> Page {
+  :page(page) = Feed.read("log.example.com", Bookmark { after, cursor }) else {
+    panic("the fake always answers outside a simulation")
+  }
+
+  page
+}
+
+// Commits one batch that inserts this many customers, and returns its id.
+pub fn commit_inserts(count: Size) -> ignorable Int {
+  Feed.commit(day(1), List.filled_by(count, number => insert("customer {number}", [])))
+}
