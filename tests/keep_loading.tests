@@ -6,11 +6,12 @@ import tasks
 import versions { Loader, Problem, ReadError, Version }
 import versions/feed { Bookmark, Change, Feed, Position, delete, insert, update }
 import ../samples { day }
+import ../test/support/saved_table { SavedTable }
 import ./support/fake_log { catch_up }
 import ./support/readme { has_readme_example }
 
 with feed
-with Table = FakeTable {}, Log = FakeLog.new()
+with Database = FakeDatabase {}, Log = FakeLog.new()
 
 // Runs until it's canceled or a batch is refused. `saved_position` is the table's, and the loader
 // may be ahead of it. To start again with the same loader, pass both as they were left.
@@ -60,38 +61,36 @@ test "the loop above is the one that README.md shows" {
   expect has_readme_example(this_file, "fn keep_loading(")
 }
 
-port Table {
+port Database {
   write(rows: [Version], position: Position) within 10s -> written | down
 }
 
 type SaveError = down
 
 fn save(rows: [Version], position: Position) {
-  if Table.write(rows, position) is not :written { fail SaveError.down }
+  if Database.write(rows, position) is not :written { fail SaveError.down }
 }
 
 type SaveFault = works | down | reply_lost
 
-shared type FakeTable {
-  rows: Map<(Text, Position), Version> = Map(),
-  position: Position = 0,
+shared type FakeDatabase {
+  saved: SavedTable = SavedTable {},
   saved_positions: List<Position> = [],
   faults: List<SaveFault> = [],  // What happens to each of the next saves.
 }
 
-FakeTable is Table {
-  fn write(edit self, rows: [Version], position: Position) -> Table.write {
+FakeDatabase is Database {
+  fn write(edit self, rows: [Version], position: Position) -> Database.write {
     fault = if @faults.is_empty() { :works } else { @faults.remove(0) }
     if fault is :down { return :down }
 
-    for row in rows { @rows[(row.key, row.start.position)] = row }
-    @position = position
+    @saved.write(rows, position)
     @saved_positions.push(position)
     if fault is :reply_lost { :down } else { :written }
   }
 }
 
-fn saved_keys() -> List<Text> { Table.rows.values().map(row => row.key) }
+fn saved_keys() -> List<Text> { Database.saved.rows.values().map(row => row.key) }
 
 type ReadFault = works | unavailable | hangs
 
@@ -142,15 +141,15 @@ test "the loop outlasts a failed read, and loses no row" {
   commit_ann_and_bob()
   var job = Job {}
   job.run_for(90s, read_faults: [:works, :unavailable])
-  expect saved_keys() == ["ann", "bob"] and Table.position == 40
+  expect saved_keys() == ["ann", "bob"] and Database.saved.position == 40
 }
 
 test "the loop outlasts a failed save, and loses no row" {
   commit_ann_and_bob()
-  Table.faults = [:down]
+  Database.faults = [:down]
   var job = Job {}
   job.run_for(90s)
-  expect saved_keys() == ["ann", "bob"] and Table.position == 40
+  expect saved_keys() == ["ann", "bob"] and Database.saved.position == 40
 }
 
 test "a read that says it was canceled ends the loop at once" {
@@ -158,27 +157,27 @@ test "a read that says it was canceled ends the loop at once" {
   Feed.read.answer_next(:canceled)
   var job = Job {}
   keep_loading(edit job.loader, edit job.saved_position)
-  expect Feed.read.calls.size == 1 and Table.write never called
+  expect Feed.read.calls.size == 1 and Database.write never called
 }
 
 test "a loop that's started again with the same loader saves the rows that it had left unsaved" {
   commit_ann_and_bob()
-  Table.faults = [:down]
+  Database.faults = [:down]
   var job = Job {}
   job.run_for(30s, read_faults: [:works, :unavailable])
-  expect job.loader.position() == 20 and Table.position == 0
+  expect job.loader.position() == 20 and Database.saved.position == 0
 
   job.run_for(30s)
-  expect saved_keys() == ["ann", "bob"] and Table.position == 40
+  expect saved_keys() == ["ann", "bob"] and Database.saved.position == 40
 }
 
 test "at a refused batch, the loop saves the batches before it and ends with that problem" {
   Feed.commit(day(1), [insert("ann", [])])
   Feed.commit(day(2), [update("bob", [])])
-  Table.faults = List.filled(each(0, 2), :down)
+  Database.faults = List.filled(each(0, 2), :down)
   var job = Job {}
   expect job.run_for(1h) fails :update_of_missing_key(30)
-  expect saved_keys() == ["ann"] and Table.position == 20
+  expect saved_keys() == ["ann"] and Database.saved.position == 20
 }
 
 // The nth batch ends at position 20 * n.
@@ -192,7 +191,7 @@ test "the loop saves a backlog as it goes, and doesn't wait while there's more t
   commit_backlog(1200)
   var job = Job {}
   job.run_for(30s)
-  expect Table.saved_positions == [10_000, 20_000, 24_000] and Table.rows.size == 1200
+  expect Database.saved_positions == [10_000, 20_000, 24_000] and Database.saved.rows.size == 1200
   expect job.loader.history.changed_after(0).size == 1
 }
 
@@ -202,13 +201,13 @@ test "a cancel ends the loop in the middle of a backlog" {
   tasks.cancel_when(
     () => keep_loading(edit job.loader, edit job.saved_position),
     () => {
-      while Table.saved_positions.is_empty() and Timer.sleep(1ms) is :woke {}
+      while Database.saved_positions.is_empty() and Timer.sleep(1ms) is :woke {}
     },
   )
 
-  expect Table.position < Feed.head
+  expect Database.saved.position < Feed.head
   job.run_for(30s)
-  expect Table.position == Feed.head and Table.rows.size == 1200
+  expect Database.saved.position == Feed.head and Database.saved.rows.size == 1200
 }
 
 type Hundreds = Int where 0 <= it <= 12
@@ -221,17 +220,17 @@ test "whatever the backlog and the faults, the loop is never over 500 batches ah
 ) {
   commit_backlog(100 * hundreds)
   if has_short_pages { Feed.limit_pages(1) }
-  Table.faults = save_faults
+  Database.faults = save_faults
   var job = Job {}
   job.run_for(time_to_outlast(read_faults, save_faults), read_faults)
 
   var previous = 0
-  for position in Table.saved_positions {
+  for position in Database.saved_positions {
     expect position - previous <= 20 * 500
     previous = position
   }
 
-  expect Table.position == Feed.head and Table.rows.size == 100 * hundreds
+  expect Database.saved.position == Feed.head and Database.saved.rows.size == 100 * hundreds
 }
 
 type Key = ann | bo
@@ -279,14 +278,14 @@ test "whatever fails or is canceled, the table is an unbroken run's, and gets to
   for run in runs {
     for edits in run.batches { unbroken.commit(edits) }
     if run.has_short_pages { Feed.limit_pages(1) } else { Feed.heal() }
-    Table.faults = run.save_faults
+    Database.faults = run.save_faults
     job.run_for(1s * run.seconds, run.read_faults)
-    expect in_order(Table.rows.values()) == unbroken.tables[Table.position]
+    expect in_order(Database.saved.rows.values()) == unbroken.tables[Database.saved.position]
   }
 
   time = time_to_outlast(last_read_faults, last_save_faults)
   end = Feed.head
-  Table.faults = last_save_faults
+  Database.faults = last_save_faults
   if ends_in_refusal {
     Feed.commit(day(unbroken.tables.size), [update("nobody", [])])
     expect job.run_for(time, last_read_faults) fails :update_of_missing_key(end + 10)
@@ -294,5 +293,6 @@ test "whatever fails or is canceled, the table is an unbroken run's, and gets to
     job.run_for(time, last_read_faults)
   }
 
-  expect Table.position == end and in_order(Table.rows.values()) == unbroken.tables[end]
+  expect Database.saved.position == end
+    and in_order(Database.saved.rows.values()) == unbroken.tables[end]
 }

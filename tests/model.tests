@@ -3,6 +3,7 @@
 import versions { ColumnKind, History, Loader, Policy, Problem, Version }
 import versions/feed { Change, Columns, Commit, Event, Feed, Missing, Operation }
 import ../samples { day }
+import ../test/support/saved_table { SavedTable }
 import ./support/fake_log { catch_up }
 
 with feed
@@ -176,20 +177,9 @@ fn expect_rows(actual: [Version], expected: [ModelRow]) {
   expect rows.sorted_by(row => row.key[..]) == expected.sorted_by(row => row.key[..])
 }
 
-// A saved table, into which rows are merged by their key and start.
-data Warehouse { position: Int = 0, rows: Map<(Text, Int), Version> = Map() }
-
-fn Warehouse.save(edit self, history: History) {
-  for row in history.changed_after(@position) { @rows[(row.key, row.start.position)] = row }
-  @position = history.position
-}
-
 // Loads as a nightly job would: it starts from each key's latest row, catches up, and saves.
-fn Warehouse.refresh(edit self, policy: Policy) {
-  var latest = Map<Text, Version>()
-  for row in @rows.values().sorted_by(row => row.start.position) { latest[row.key] = row }
-
-  var loader = Loader.resume(History.restore(@position, latest.values()), policy)
+fn SavedTable.refresh(edit self, policy: Policy) {
+  var loader = Loader.resume(History.restore(@position, @latest_rows()), policy)
   _ = catch_up(edit loader)
   @save(loader.history)
 }
@@ -199,8 +189,8 @@ fn compare_with_model(kinds: Kinds, rounds: [Round], cutoffs: [Cutoff] = []) {
   policy = kinds.policy()
   var model = Model { kinds }
   var loader = Loader(policy)
-  var warehouse = Warehouse {}
-  var nightly = Warehouse {}
+  var saved = SavedTable {}
+  var nightly = SavedTable {}
   var ends: List<Int> = [0], today = 0
   for number, round in rounds {
     if round.is_next_day { today += 1 }
@@ -233,18 +223,18 @@ fn compare_with_model(kinds: Kinds, rounds: [Round], cutoffs: [Cutoff] = []) {
     match round.then {
       :carry_on => {}
       :save => {
-        warehouse.save(loader.history)
-        expect_rows(warehouse.rows.values(), model.tables[whole_batches])
+        saved.save(loader.history)
+        expect_rows(saved.rows.values(), model.tables[whole_batches])
       }
       :restart => {
-        loader = Loader.resume(History.restore(warehouse.position, warehouse.rows.values()), policy)
+        loader = Loader.resume(History.restore(saved.position, saved.rows.values()), policy)
         model.forgotten = Set()
       }
     }
 
     if cutoffs.get(number)?.time(today, now) is some(cutoff) {
-      saved_batches = ends.find(warehouse.position) else panic("a save is at a batch's end")
-      expect loader.forget(cutoff, warehouse.position) == model.forget(cutoff, saved_batches)
+      saved_batches = ends.find(saved.position) else panic("a save is at a batch's end")
+      expect loader.forget(cutoff, saved.position) == model.forget(cutoff, saved_batches)
     }
   }
 }
@@ -268,7 +258,7 @@ test "forgetting drops what the model does, and never changes the saved table" (
 }
 
 test "the policy may change at any restart" (runs: List<(Kinds, List<List<Edit>>)>) {
-  var model = Model { kinds: Kinds {} }, nightly = Warehouse {}
+  var model = Model { kinds: Kinds {} }, nightly = SavedTable {}
   for today, (kinds, batches) in runs {
     model.change_policy(kinds)
     for edits in batches {
