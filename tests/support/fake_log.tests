@@ -1,7 +1,7 @@
 // Short ways to fill the fake feed, read it and load from it, for a test that says `with feed`.
 
 import versions { BatchLimit, Loader, Progress }
-import versions/feed { Bookmark, Change, Cursor, Feed, Page, Position, insert }
+import versions/feed { Bookmark, Change, Cursor, Feed, Page, Position, delete, insert, update }
 import ../../samples { at, day }
 
 with feed
@@ -28,4 +28,15 @@ pub fn page_after(after: Position, cursor: Cursor? = none) -> Page {
 // Commits one batch that inserts this many customers, and returns its id.
 pub fn commit_inserts(count: Size) -> ignorable Int {
   Feed.commit(day(1), List.filled_by(count, number => insert("customer {number}", [])))
+}
+
+// The batches are at positions 10 to 30, 40 to 70, and 80 to 90.
+pub fn commit_three_batches() {
+  Feed.commit(day(1), [insert("ann", [("city", "Oslo")]), insert("bo", [("city", "Kyiv")])])
+  Feed.commit(day(2), [
+    update("ann", [("city", "Rome")]),
+    update("ann", [("city", "Lima")]),
+    delete("bo"),
+  ])
+  Feed.commit(day(3), [insert("bo", [("city", "Pune")])])
 }
