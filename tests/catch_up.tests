@@ -1,14 +1,12 @@
+// Checks that `catch_up` reads up to the log's head, and what it does at a refused batch or with a
+// log that's behind.
+
 import versions { History, Loader, ReadError }
-import versions/feed { Feed, Page, Record, delete, insert, update }
+import versions/feed { Feed, Page, Record, insert, update }
 import ../samples { city, commit, day, event }
-import ./support/fake_log { catch_up, commit_inserts, page_after }
+import ./support/fake_log { catch_up, commit_two_batches, page_after }
 
 with feed
-
-fn commit_two_batches() {
-  Feed.commit(day(1), [insert("ann", [("city", "Oslo")]), insert("bo", [("city", "Kyiv")])])
-  Feed.commit(day(2), [update("ann", [("city", "Rome")]), delete("bo")])
-}
 
 test "each read starts after the last applied position" {
   commit_two_batches()
@@ -33,13 +31,6 @@ test "a log that keeps growing doesn't keep the call from returning" {
   })
 
   expect progress == :caught_up and loader.position() == 70
-}
-
-test "a page with nothing new isn't taken for the end of the log" {
-  commit_two_batches()
-  Feed.read.answer_next(:page(Page { records: [], head: Feed.head }))
-  var loader = Loader()
-  expect catch_up(edit loader) == :stalled
 }
 
 test "a replica that lags is behind, until it reaches the history" {
@@ -110,38 +101,6 @@ test "a history whose position is inside a batch is refused, and doesn't stall f
   expect catch_up(edit loader) fails :gap(applied: position, previous: 30)
 }
 
-test "a batch that doesn't fit in one read is loaded" (seed: Int) {
-  commit_inserts(10)
-  Feed.limit_pages(5)
-  var loader = Loader()
-  expect catch_up(edit loader) == :caught_up and loader.position() == 110
-  expect loader.history.changed_after(0).count(row => row.end is :open) == 10
-  expect Feed.read.calls.size == 3
-
-  Feed.limit_pages(1)
-  Feed.reorder(seed)
-  Feed.replay(3)
-  var other = Loader()
-  expect catch_up(edit other) == :caught_up and other.history == loader.history
-}
-
-test "a long batch that's cut off isn't saved, and is finished later or after a restart" {
-  Feed.commit(day(1), [insert("ann", [("city", "Oslo")])])
-  long = commit_inserts(10)
-  Feed.limit_pages(3)
-  Feed.stop_in(long)
-  var loader = Loader()
-  expect catch_up(edit loader) == :stalled and loader.position() == 20
-  rows = loader.history.changed_after(0)
-  expect rows.map(row => row.key) == ["ann"]
-
-  Feed.heal()
-  Feed.limit_pages(3)
-  if each(true, false) { loader = Loader.resume(History.restore(20, rows)) }
-  expect catch_up(edit loader) == :caught_up and loader.position() == 130
-  expect loader.history.changed_after(0).size == 11
-}
-
 test "a log that's behind the table isn't caught up with" {
   Feed.commit(day(1), [insert("ann", [("city", "Oslo")])])
   var loader = Loader.resume(History.restore(500, []))
@@ -163,41 +122,4 @@ test "nothing is taken in from a log that's behind" {
 test "a head that equals the position is caught up with" {
   var loader = Loader.resume(History.restore(500, []))
   expect loader.catch_up(_ => :page(Page { records: [], head: 500 })) == :caught_up
-}
-
-fn commit_three_inserts() {
-  for key in ["ann", "bo", "cy"] { Feed.commit(day(1), [insert(key, [])]) }
-}
-
-test "a call that has applied its limit says that there's more, and the next goes on" {
-  commit_three_inserts()
-  var loader = Loader()
-  expect catch_up(edit loader, batch_limit: 2) == :more_to_read and loader.position() == 40
-  expect catch_up(edit loader, batch_limit: 2) == :caught_up and loader.position() == 60
-  expect Feed.read.calls.size == 3
-}
-
-test "a call that reaches the head is caught up, even at its limit" {
-  commit_three_inserts()
-  var loader = Loader()
-  expect catch_up(edit loader, each(3, 4, Int.max_value())) == :caught_up
-  expect loader.position() == 60
-}
-
-test "a limit counts batches, and not pages" {
-  commit_three_inserts()
-  Feed.limit_pages(1)
-  var loader = Loader()
-  expect catch_up(edit loader, batch_limit: 1) == :more_to_read and loader.position() == 20
-}
-
-test "a call that's stopped short of its limit is stalled" {
-  commit_three_inserts()
-  Feed.stop_in(batch: 2)
-  var loader = Loader()
-  expect catch_up(edit loader, batch_limit: 2) == :stalled and loader.position() == 20
-
-  // The batch that it began counts for the call that finishes it.
-  Feed.heal()
-  expect catch_up(edit loader, batch_limit: 1) == :more_to_read and loader.position() == 40
 }

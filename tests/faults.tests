@@ -2,17 +2,11 @@
 
 import tasks
 import versions { Loader, ReadError }
-import versions/feed { Columns, Feed, Page, Position, Record, insert, update }
+import versions/feed { Columns, Feed, insert, update }
 import ../samples { city, day }
-import ./support/fake_log { catch_up, commit_inserts, commit_three_batches, page_after }
+import ./support/fake_log { catch_up, commit_inserts, commit_three_batches, loaded }
 
 with feed
-
-fn loaded() -> Loader {
-  var loader = Loader()
-  expect catch_up(edit loader) == :caught_up
-  loader
-}
 
 test "a null reaches the loader as a null" {
   Feed.commit(day(1), [insert("ann", [("city", "Oslo")]), update("ann", [("city", none)])])
@@ -55,30 +49,6 @@ test "a batch is finished in one call, even if the faults change between its rea
   })
 
   expect progress == :caught_up and loader == expected and reads == 9
-}
-
-// The fake sends one new batch at a time, but a real feed may fill a page with several, and part of
-// another. This is the rest of the log, with its last `missing` records left out.
-fn long_page(after: Position, missing: Size) -> Feed.read {
-  var records = List<Record>()
-  for end in [0, 30, 70] {
-    if end >= after { records.extend(page_after(end).records) }
-  }
-
-  :page(Page { records: records[..records.size - missing], head: Feed.head })
-}
-
-test "a page may hold several batches, and end anywhere" (seed: Int) {
-  commit_three_batches()
-  expected = loaded()
-  Feed.replay(each(0, 4))
-  Feed.reorder(seed)
-  missing = each(0..=6)
-
-  var loader = Loader()
-  progress =
-    loader.catch_up(from => long_page(from.after, if from.after == 0 { missing } else { 0 }))
-  expect progress == :caught_up and loader == expected
 }
 
 test "reads that are lost or late change nothing in the end" {

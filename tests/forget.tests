@@ -1,7 +1,7 @@
 // Checks what a loader drops when it's told to forget, and what it keeps.
 
-import versions { History, Loader, Progress, Stamp, Version }
-import versions/feed { Change, Feed, Position, delete, insert, update }
+import versions { History, Loader, Stamp, Version }
+import versions/feed { Change, Feed, delete, insert, update }
 import ../samples { at, city, row, stamp, usual_policy }
 import ./support/fake_log { catch_up, load, page_after }
 
@@ -179,35 +179,4 @@ test "a version that was valid at no time goes by the end that it was given" {
   expect loader.forget(at(399), saved_position: 100) == 2
   expect loader.forget(at(400), saved_position: 100) == 2
   expect loader.history.as_of("ann", at(400))?.columns == city("Kyiv")
-}
-
-test "a backlog of 600,000 changes is loaded with at most 150,000 versions in memory" {
-  for second in 0..6000 {
-    first = second % 1000 * 100
-    Feed.commit(
-      at(second),
-      List.filled_by(100, offset => {
-        key = "customer {first + offset}"
-        name = "city {second / 1000}"
-        if second < 1000 { insert(key, [("city", name)]) } else { update(key, [("city", name)]) }
-      }),
-    )
-  }
-
-  var loader = Loader(), answers = List<Progress>()
-  var saved_rows = Set<(Text, Position)>(), saved_position = 0
-  for call in 1..=12 {
-    answers.push(catch_up(edit loader, batch_limit: 500))
-    expect loader.history.changed_after(0).size <= 150_000
-
-    for version in loader.history.changed_after(saved_position) {
-      saved_rows.add((version.key, version.start.position))
-    }
-
-    saved_position = loader.position()
-    loader.forget(at(500 * call - 1), saved_position)
-  }
-
-  expect answers == List.filled(11, Progress.more_to_read) + [:caught_up]
-  expect saved_rows.size == 600_000
 }

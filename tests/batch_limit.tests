@@ -1,0 +1,109 @@
+// Checks when a call with a limit of batches returns, and what it says.
+
+import versions { Loader, Progress }
+import versions/feed { Feed, Position, insert, update }
+import ../samples { at, day }
+import ./support/fake_log { catch_up }
+import ./support/paged_log { BatchSize, PageSize, PagedLog, history_of, log_of }
+
+with feed
+
+fn commit_three_inserts() {
+  for key in ["ann", "bo", "cy"] { Feed.commit(day(1), [insert(key, [])]) }
+}
+
+test "a call that has applied its limit says that there's more, and the next goes on" {
+  commit_three_inserts()
+  var loader = Loader()
+  expect catch_up(edit loader, batch_limit: 2) == :more_to_read and loader.position() == 40
+  expect catch_up(edit loader, batch_limit: 2) == :caught_up and loader.position() == 60
+  expect Feed.read.calls.size == 3
+}
+
+test "a call that reaches the head is caught up, even at its limit" {
+  commit_three_inserts()
+  var loader = Loader()
+  expect catch_up(edit loader, each(3, 4, Int.max_value())) == :caught_up
+  expect loader.position() == 60
+}
+
+test "a limit counts batches, and not pages" {
+  commit_three_inserts()
+  Feed.limit_pages(1)
+  var loader = Loader()
+  expect catch_up(edit loader, batch_limit: 1) == :more_to_read and loader.position() == 20
+}
+
+test "a call that's stopped short of its limit is stalled" {
+  commit_three_inserts()
+  Feed.stop_in(batch: 2)
+  var loader = Loader()
+  expect catch_up(edit loader, batch_limit: 2) == :stalled and loader.position() == 20
+
+  // The batch that it began counts for the call that finishes it.
+  Feed.heal()
+  expect catch_up(edit loader, batch_limit: 1) == :more_to_read and loader.position() == 40
+}
+
+test "a limit of 1 is caught up in one call, if one page has every batch" {
+  var log = PagedLog { records: log_of([1, 1, 1]), head: 60 }, loader = Loader()
+  expect loader.catch_up(from => log.page(from, 6), batch_limit: 1) == :caught_up
+  expect loader.position() == 60
+}
+
+type SmallBatchLimit = Int where 1 <= it <= 4
+
+test "a call ends with the page that reaches its limit, and no limit changes the history" (
+  batch_sizes: List<BatchSize>,
+  page_size: PageSize,
+  limit: SmallBatchLimit,
+  seed: Int,
+) {
+  Feed.reorder(seed)
+  records = log_of(batch_sizes)
+
+  // How many records have been sent when each batch is whole.
+  var ends = List<Int>()
+  for size in batch_sizes { ends.push((ends.last() else 0) + size + 1) }
+
+  var log = PagedLog { records, head: Feed.head }, loader = Loader()
+  loop {
+    needed = ends.filter(end => end > log.sent).get(limit - 1) else records.size
+    progress = loader.catch_up(from => log.page(from, page_size), limit)
+    expect log.sent == min(needed.round_up(page_size), records.size)
+    expect loader.history == history_of(records[..log.sent])
+    expect progress == if log.sent == records.size { :caught_up } else { :more_to_read }
+    if progress is :caught_up { break }
+  }
+}
+
+test "a backlog of 600,000 changes is loaded with at most 150,000 versions in memory" {
+  for second in 0..6000 {
+    first = second % 1000 * 100
+    Feed.commit(
+      at(second),
+      List.filled_by(100, offset => {
+        key = "customer {first + offset}"
+        name = "city {second / 1000}"
+        if second < 1000 { insert(key, [("city", name)]) } else { update(key, [("city", name)]) }
+      }),
+    )
+  }
+
+  var loader = Loader(), answers = List<Progress>()
+  var saved_rows = Set<(Text, Position)>(), saved_position = 0
+  for call in 1..=12 {
+    answers.push(catch_up(edit loader, batch_limit: 500))
+    expect loader.history.changed_after(0).size <= 150_000
+
+    for version in loader.history.changed_after(saved_position) {
+      saved_rows.add((version.key, version.start.position))
+    }
+
+    saved_position = loader.position()
+    loader.forget(at(500 * call - 1), saved_position)
+  }
+
+  expect answers == List.filled(11, Progress.more_to_read) + [:caught_up]
+  expect saved_rows.size == 600_000
+}
