@@ -14,42 +14,36 @@ test "a page with nothing new isn't taken for the end of the log" {
   expect catch_up(edit loader) == :stalled
 }
 
-// How many reads a call takes to stall, if each page has these records and the next of the cursors.
+// How many reads a call takes to stall, if each page has these records of `two_batches` and the
+// next of the cursors.
 fn reads_until_stalled(records: [Record], cursor_of: fn(Int) -> Cursor?) -> Int {
   var loader = Loader(), reads = 0
   progress = loader.catch_up(_ => {
     reads += 1
-    :page(Page { records, head: 20, next: cursor_of(reads) })
+    :page(Page { records, head: 100, next: cursor_of(reads) })
   })
 
-  expect progress == :stalled and loader.position() == 0
+  expect progress == :stalled and loader.history == history_of(records)
   reads
 }
 
 test "a read that gets no further stalls at once, unless it has records and a new cursor" {
-  repeat = log_of([1])[..1].list()
+  records = two_batches().records
+  repeat = records[..1]
   expect reads_until_stalled(repeat, read => "{read}") == 1001
   expect reads_until_stalled(repeat, read => "{read % 2}") == 1001
   expect reads_until_stalled(repeat, _ => "same") == 2
   expect reads_until_stalled(repeat, _ => none) == 2
   expect reads_until_stalled([], read => "{read}") == 1
 
+  // A page of several repeats is still one read. If it first completes a batch, its second reading
+  // gets further too, as its positions haven't been read since that batch was applied.
+  expect reads_until_stalled(records[..2], read => "{read}") == 1001
+  expect reads_until_stalled(records[..5], read => "{read}") == 1002
+
   // The same holds partway through a run of repeats.
   expect reads_until_stalled(repeat, read => "{min(read, 5)}") == 6
   expect reads_until_stalled(repeat, read => if read <= 5 { "{read}" } else { none }) == 6
-}
-
-test "a feed that only moves its cursor doesn't keep the call from returning" {
-  log = two_batches()
-  (record_count, expected_reads) = each((0, 1), (2, 1001), (5, 1002))
-  records = log.records[..record_count].list()
-  var loader = Loader(), reads = 0
-  progress = loader.catch_up(_ => {
-    reads += 1
-    :page(Page { records, head: log.head, next: "{reads}" })
-  })
-
-  expect progress == :stalled and reads == expected_reads
 }
 
 test "a batch that never ends doesn't keep the call from returning" {
