@@ -1,10 +1,10 @@
 // Checks that `catch_up` reads up to the log's head, and what it does at a refused batch or with a
 // log that's behind.
 
-import versions { History, Loader, ReadError }
+import versions { History, Loader }
 import versions/feed { Feed, Page, Record, insert, update }
 import ../samples { city, commit, day, event }
-import ./support/fake_log { catch_up, commit_two_batches, page_after }
+import ./support/fake_log { catch_up, commit_two_batches }
 
 with feed
 
@@ -40,49 +40,6 @@ test "a replica that lags is behind, until it reaches the history" {
   Feed.read.answer_next(:page(Page { records: [], head: 30 }))
   expect catch_up(edit loader) == :behind and loader.position() == 60
   expect catch_up(edit loader) == :caught_up and loader.position() == 60
-}
-
-test "a failed read says why, and can be tried again" {
-  commit_two_batches()
-  var loader = Loader()
-  Feed.read.answer_next(:unavailable)
-  expect catch_up(edit loader) fails :unavailable
-  Feed.read.answer_next(:timed_out)
-  expect catch_up(edit loader) fails :timed_out
-  Feed.read.answer_next(:cut_short(:unavailable))
-  expect catch_up(edit loader) fails :timed_out
-  Feed.read.answer_next(:malformed)
-  expect catch_up(edit loader) fails :malformed
-  Feed.read.answer_next(:canceled)
-  expect catch_up(edit loader) fails :canceled
-  expect catch_up(edit loader) == :caught_up
-}
-
-test "a failed read's message says what went wrong" {
-  expect "{ReadError.unavailable}" == "the change feed is unavailable"
-  expect "{ReadError.timed_out}" == "the change feed didn't answer in time"
-  expect "{ReadError.canceled}" == "the read of the change feed was canceled"
-  expect "{ReadError.malformed}" == "the change feed's answer was malformed"
-}
-
-test "a read that fails partway keeps the batches before it" {
-  commit_two_batches()
-  var loader = Loader()
-  expect loader.catch_up(from => if from.after == 0 {
-    Feed.read("log.example.com", from)
-  } else {
-    :unavailable
-  }) fails :unavailable
-
-  expect loader.position() == 30 and loader.history.current("bo")?.columns == city("Kyiv")
-}
-
-test "a page that arrives as the time runs out is still used" {
-  commit_two_batches()
-  page = page_after(0)
-  var loader = Loader()
-  expect loader.catch_up(_ => :cut_short(:page(page))) == :stalled
-  expect loader.position() == 30
 }
 
 test "a refused batch stops the loading, and keeps the batches before it" {

@@ -1,11 +1,57 @@
-// Checks what a caller is told when a provider's request fails or is interrupted.
+// Checks what a caller is told when a read fails or is interrupted, and runs README.md's provider.
 
 import net { Host }
 import tasks
-import versions { Loader, Progress }
+import versions { Loader, Progress, ReadError }
 import versions/feed { Bookmark, Feed, Page }
-import ./support/fake_log { catch_up }
+import ../samples { city }
+import ./support/fake_log { catch_up, commit_two_batches, page_after }
 import ./support/readme { has_readme_example }
+
+with feed
+
+test "a failed read says why, and can be tried again" {
+  commit_two_batches()
+  var loader = Loader()
+  Feed.read.answer_next(:unavailable)
+  expect catch_up(edit loader) fails :unavailable
+  Feed.read.answer_next(:timed_out)
+  expect catch_up(edit loader) fails :timed_out
+  Feed.read.answer_next(:cut_short(:unavailable))
+  expect catch_up(edit loader) fails :timed_out
+  Feed.read.answer_next(:malformed)
+  expect catch_up(edit loader) fails :malformed
+  Feed.read.answer_next(:canceled)
+  expect catch_up(edit loader) fails :canceled
+  expect catch_up(edit loader) == :caught_up
+}
+
+test "a failed read's message says what went wrong" {
+  expect "{ReadError.unavailable}" == "the change feed is unavailable"
+  expect "{ReadError.timed_out}" == "the change feed didn't answer in time"
+  expect "{ReadError.canceled}" == "the read of the change feed was canceled"
+  expect "{ReadError.malformed}" == "the change feed's answer was malformed"
+}
+
+test "a read that fails partway keeps the batches before it" {
+  commit_two_batches()
+  var loader = Loader()
+  expect loader.catch_up(from => if from.after == 0 {
+    Feed.read("log.example.com", from)
+  } else {
+    :unavailable
+  }) fails :unavailable
+
+  expect loader.position() == 30 and loader.history.current("bo")?.columns == city("Kyiv")
+}
+
+test "a page that arrives as the time runs out is still used" {
+  commit_two_batches()
+  page = page_after(0)
+  var loader = Loader()
+  expect loader.catch_up(_ => :cut_short(:page(page))) == :stalled
+  expect loader.position() == 30
+}
 
 type LogClient {}
 
@@ -20,7 +66,7 @@ LogClient is Feed {
   }
 }
 
-const this_file: [u8] = embed "provider.tests"
+const this_file: [u8] = embed "failed_reads.tests"
 
 test "the provider above is the one that README.md shows" {
   expect has_readme_example(this_file, "LogClient is Feed")
