@@ -64,6 +64,20 @@ test "the rest of a refused batch isn't applied" {
   expect loader.receive(log[3]) is :held and loader.receive(log[4]) is :held
 }
 
+test "a commit that counts too few events is applied without those that arrive last" {
+  records: List<Record> = [
+    :commit(commit(0, 40, event_count: 2, day_number: 1)),
+    :event(event(30, "cy", :insert)),
+    :event(event(20, "bob", :insert)),
+    :event(event(10, "ann", :insert)),
+  ]
+
+  var loader = Loader()
+  expect records.map(record => loader.receive(record)) == [:held, :held, :applied, :skipped]
+  expect loader.position() == 40
+  expect loader.history.changed_after(0).map(row => row.key) == ["bob", "cy"]
+}
+
 test "a refusal names the batch at fault" {
   var loader = loaded(log[..3])
   other = Event { ..event(21, "bo", :insert), batch: 3 }

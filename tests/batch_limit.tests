@@ -1,9 +1,9 @@
 // Checks when a call with a limit of batches returns, and what it says.
 
 import versions { Loader, Progress }
-import versions/feed { Feed, Position, insert, update }
+import versions/feed { Feed, Page, Position, insert, update }
 import ../samples { at, day }
-import ./support/fake_log { catch_up }
+import ./support/fake_log { catch_up, page_after }
 import ./support/paged_log { BatchSize, PageSize, PagedLog, history_of, log_of }
 
 with feed
@@ -34,6 +34,14 @@ test "a limit counts batches, and not pages" {
   expect catch_up(edit loader, batch_limit: 1) == :more_to_read and loader.position() == 20
 }
 
+test "an empty batch counts toward the limit" {
+  for _ in 0..3 { Feed.commit(day(1), []) }
+  var loader = Loader()
+  expect catch_up(edit loader, batch_limit: 2) == :more_to_read and loader.position() == 20
+  expect catch_up(edit loader, batch_limit: 2) == :caught_up and loader.position() == 30
+  expect loader.history.changed_after(0).is_empty()
+}
+
 test "a call that's stopped short of its limit is stalled" {
   commit_three_inserts()
   Feed.stop_in(batch: 2)
@@ -49,6 +57,15 @@ test "a limit of 1 is caught up in one call, if one page has every batch" {
   var log = PagedLog { records: log_of([1, 1, 1]), head: 60 }, loader = Loader()
   expect loader.catch_up(from => log.page(from, 6), batch_limit: 1) == :caught_up
   expect loader.position() == 60
+}
+
+test "a batch past the limit is still refused, if it's in the same page" {
+  Feed.commit(day(1), [insert("ann", [])])
+  Feed.commit(day(2), [update("bob", [])])
+  page = Page { records: page_after(0).records + page_after(20).records, head: 40 }
+  var loader = Loader()
+  expect loader.catch_up(_ => :page(page), batch_limit: 1) fails :update_of_missing_key(30)
+  expect loader.position() == 20 and loader.history.changed_after(0).map(row => row.key) == ["ann"]
 }
 
 type SmallBatchLimit = Int where 1 <= it <= 4

@@ -152,6 +152,24 @@ test "the loop outlasts a failed save, and loses no row" {
   expect saved_keys() == ["ann", "bob"] and Database.saved.position == 40
 }
 
+test "the loop outlasts a stall, and saves the rest when the feed goes on" {
+  commit_ann_and_bob()
+  Feed.stop_in(batch: 2)
+  var job = Job {}
+  tasks.cancel_when(
+    () => keep_loading(edit job.loader, edit job.saved_position),
+    () => {
+      _ = Timer.sleep(30s)
+      expect saved_keys() == ["ann"] and Database.saved_positions == [20]
+      Feed.heal()
+      _ = Timer.sleep(60s)
+    },
+  )
+
+  expect saved_keys() == ["ann", "bob"] and Database.saved_positions == [20, 40]
+  expect Database.write.calls[1].args.rows.map(row => row.key) == ["bob"]
+}
+
 test "a read that says it was canceled ends the loop at once" {
   commit_ann_and_bob()
   Feed.read.answer_next(:canceled)

@@ -144,6 +144,18 @@ test "a loader can be resumed with another policy, which rewrites no row" {
   expect loader.history.versions("ann").map(version => version.columns) == [first, second, third]
 }
 
+test "a column that's no longer ignored is stale until an event sets it" {
+  var loader = Loader()
+  load(edit loader, 100, [insert("ann", [("city", "Oslo"), ("last_login", "1")])])
+  loader = Loader.resume(loader.history, usual_policy)
+  load(edit loader, 200, [update("ann", [("last_login", "2")])])
+  loader = Loader.resume(loader.history)
+  load(edit loader, 300, [update("ann", [("city", "Rome")])])
+
+  columns = row([("city", "Rome"), ("last_login", "1")])
+  expect loader.history.current("ann") == Version { key: "ann", columns, start: stamp(60, at(300)) }
+}
+
 fn ann_given_a_phone(policy: Policy) -> Loader {
   var loader = Loader(policy)
   load(edit loader, 100, [insert("ann", [("city", "Oslo")])])
