@@ -2,41 +2,26 @@
 // each call.
 
 import versions { Loader }
-import versions/feed { Bookmark, Columns, Commit, Event, Feed, Operation, Page, Record }
+import versions/feed { Bookmark, Columns, Feed, Operation, Page }
+import ./support/checks { check, timed }
+import ./support/customer_batch { CustomerBatch }
 
 const customer_count = 100_000
 const batch_size = 100
 const batch_count = 50_000
 
-// A batch takes a position for each of its events, and one for its commit.
-const stride = batch_size + 1
-
-data Mismatch { after_calls: Int }
-
-// A page with the next batch, whose id is the second that it's dated.
+// A page with the next batch.
 fn page_of(from: Bookmark) -> Feed.read {
-  batch = from.after / stride
-  round = batch * batch_size / customer_count
+  index = from.after / (batch_size + 1)
+  round = index * batch_size / customer_count
   operation: Operation = if round == 0 { :insert } else { :update }
   columns: Columns = Map.of_pairs([("city", "{round}")])
-  var records: List<Record> = List.filled_by(batch_size, offset => {
-    key = "customer-{(batch * batch_size + offset) % customer_count}"
-    :event(Event { position: from.after + offset + 1, batch, key, operation, columns })
-  })
-
-  records.push(:commit(Commit {
-    position: from.after + stride,
-    batch,
-    previous: from.after,
-    event_count: batch_size,
-    time: Moment.from_seconds(batch),
-  }))
-
-  :page(Page { records, head: batch_count * stride })
+  batch = CustomerBatch.nth(index, batch_size)
+  records = batch.records(index * batch_size % customer_count, operation, columns)
+  :page(Page { records, head: CustomerBatch.nth(batch_count - 1, batch_size).end() })
 }
 
-fn main() {
-  started = Clock.monotonic()
+fn load_backlog() {
   var loader = Loader(), saved_position = 0, opened_count = 0, dropped_count = 0
   for call in 1..=100 {
     progress = loader.catch_up(page_of, batch_limit: 500)
@@ -47,9 +32,9 @@ fn main() {
       and opened_count == 50_000 * call
       and opened_count - dropped_count <= 150_000
 
-    if not is_right { fail Mismatch { after_calls: call } }
+    check("call {call}", is_right)
     dropped_count += loader.forget(Moment.from_seconds(500 * call - 1), saved_position)
   }
-
-  Console.print("backlog: {Clock.monotonic() - started}")
 }
+
+fn main() { timed("backlog", load_backlog) }
