@@ -3,11 +3,9 @@
 import versions { History, Loader, Policy }
 import versions/feed { Columns, Record }
 import ./support/checks { check, timed }
+import ./support/customer_backlog { CustomerBacklog, batch_size, customer_count }
 import ./support/customer_batch { CustomerBatch }
 import ./support/saved_table { SavedTable }
-
-const customer_count = 100_000
-const batch_size = 100
 
 fn send(edit loader: Loader, take records: List<Record>) {
   for record in take records { loader.receive(record) }
@@ -42,29 +40,13 @@ fn check_policy(name: Str, policy: Policy, row_count: Int, overwritten_count: In
   })
 }
 
-// Gives each customer five new cities, and saves and forgets after every 500 batches.
+// Gives each customer five new cities, and saves and forgets as it goes.
 fn check_forgetting() {
-  var loader = Loader(), batch = CustomerBatch.nth(0, customer_count)
-  var table = SavedTable {}, counts = List<Int>()
-  send(edit loader, batch.records(0, :insert, Map.of_pairs([("city", "first")])))
-  for round in 0..5 {
-    moved: Columns = Map.of_pairs([("city", "{round}")])
-    for first in 0..customer_count by batch_size {
-      batch = batch.next(batch_size)
-      send(edit loader, batch.records(first, :update, moved))
-      if batch.id % 500 != 1 { continue }
-
-      table.save(loader.history)
-      counts.push(loader.forget(batch.time, table.position))
-    }
-  }
-
-  is_right = counts == List.filled(10, 50_000)
-    and loader.history.changed_after(0).size == customer_count
-    and table.rows.size == 600_000
-    and table.rows.count((_, row) => row.end is :open) == customer_count
-
-  check("forgetting", is_right)
+  backlog = CustomerBacklog { batch_count: 6000 }
+  var table = SavedTable {}
+  backlog.check_load(from => backlog.page(from), save: history => table.save(history))
+  check("the saved rows", table.rows.size == 600_000)
+  check("the open saved rows", table.rows.count((_, row) => row.end is :open) == customer_count)
 }
 
 fn main() {

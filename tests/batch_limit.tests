@@ -1,8 +1,10 @@
 // Checks when a call with a limit of batches returns, and what it says.
 
-import versions { Loader, Progress }
-import versions/feed { Feed, Page, Position, insert, update }
+import versions { Loader }
+import versions/feed { Change, Feed, Page, Record, insert, update }
 import ../samples { at, day }
+import ../test/support/customer_backlog { CustomerBacklog }
+import ../test/support/saved_table { SavedTable }
 import ./support/fake_log { catch_up, page_after }
 import ./support/paged_log { BatchSize, PageSize, PagedLog, history_of, log_of }
 
@@ -95,32 +97,21 @@ test "a call ends with the page that reaches its limit, and no limit changes the
 }
 
 test "a backlog of 600,000 changes is loaded with at most 150,000 versions in memory" {
-  for second in 0..6000 {
-    first = second % 1000 * 100
-    Feed.commit(
-      at(second),
-      List.filled_by(100, offset => {
-        key = "customer {first + offset}"
-        name = "city {second / 1000}"
-        if second < 1000 { insert(key, [("city", name)]) } else { update(key, [("city", name)]) }
-      }),
-    )
-  }
+  backlog = CustomerBacklog { batch_count: 6000 }
+  for index in 0..backlog.batch_count { Feed.commit(at(index), changes_in(backlog.batch(index))) }
 
-  var loader = Loader(), answers = List<Progress>()
-  var saved_rows = Set<(Text, Position)>(), saved_position = 0
-  for call in 1..=12 {
-    answers.push(catch_up(edit loader, batch_limit: 500))
-    expect loader.history.changed_after(0).size <= 150_000
+  var table = SavedTable {}
+  backlog.check_load(from => Feed.read("log.example.com", from), save: history => {
+    expect history.changed_after(0).size <= 150_000
+    table.save(history)
+  })
 
-    for version in loader.history.changed_after(saved_position) {
-      saved_rows.add((version.key, version.start.position))
-    }
+  expect table.rows.size == 600_000
+}
 
-    saved_position = loader.position()
-    loader.forget(at(500 * call - 1), saved_position)
-  }
-
-  expect answers == List.filled(11, Progress.more_to_read) + [:caught_up]
-  expect saved_rows.size == 600_000
+fn changes_in(records: [Record]) -> List<Change> {
+  records.filter_map(record => match record {
+    :event(event) => Change { key: event.key, operation: event.operation, columns: event.columns }
+    :commit(_) => none
+  })
 }
