@@ -9,6 +9,7 @@ import ./feed { Bookmark, Cursor, Feed, Page, Position, Record }
 import ./history
 import ./policy
 import ./problem
+import ./stall { StallWatch, max_idle_reads }
 import ./version
 
 pub type History = history.History
@@ -45,10 +46,6 @@ pub type Progress =
   | more_to_read  // The call has applied its limit of batches, short of the head. Call again now.
 
 pub type BatchLimit = Int where it >= 1
-
-// How many reads in a row may get no further, as they page through repeats, before a call stalls.
-// A cursor could move forever.
-const max_idle_reads = 1000
 
 // A read of the feed gave no page. It's safe to try again.
 pub type ReadError = unavailable | timed_out | canceled | malformed
@@ -262,17 +259,14 @@ pub fn Loader.catch_up(
   goal = page.head
   if goal < @position() { return :behind }
 
-  // The positions that this call has read since it last applied a batch. The held records can't
-  // show whether a read got further, as the reading may have begun before them. Positions past the
-  // goal don't count, or a feed that never sent a commit could keep the call going forever.
-  var reached = Set<Position>()
-  var applied_count = 0, idle_reads = 0
+  var watch = StallWatch(goal), applied_count = 0
   loop {
-    decreases (goal - @position(), goal + 1 - reached.size, max_idle_reads - idle_reads)
-    invariant 0 <= idle_reads < max_idle_reads and idle_reads < Loader.read_page.calls.size
+    decreases (goal - @position(), goal + 1 - watch.reached.size, max_idle_reads - watch.idle_reads)
+    invariant watch.goal == goal
+    invariant watch.idle_reads < max_idle_reads and watch.idle_reads < Loader.read_page.calls.size
     invariant applied_count == History.apply.calls.size and not has_applied(batch_limit)
     invariant applied_count <= @position() - old @position()
-    invariant every position in reached { position <= goal and @has_record_at(position) }
+    invariant every position in watch.reached { position <= goal and @has_record_at(position) }
     invariant last Loader.read_page(reader, _) returned latest
       and identical(reader, self)
       and identical(latest, page)
@@ -282,30 +276,21 @@ pub fn Loader.catch_up(
     }
 
     start = @position()
-    further = page.records
-      .map(record => record.position())
-      .filter(position => position <= goal and not reached.has(position))
-
-    is_moving_on = not page.records.is_empty() and page.next is not none and page.next != @cursor
-
+    headway = watch.headway_of(page, @cursor)
     spec earlier = self
     applied_count += @receive_all(take page.records)
     proof @still_has_records_of(earlier)
     @cursor = page.next
+
     if @position() >= goal { return :caught_up }
     if batch_limit is some(limit) and applied_count >= limit { return :more_to_read }
     if @position() > start {
-      reached = Set()
-      idle_reads = 0
-    } else if further.is_empty() {
-      idle_reads += 1
-      if not is_moving_on or idle_reads == max_idle_reads { return :stalled }
-    } else {
-      reached.extend(further)
-      idle_reads = 0
-      proof pigeonhole_in_range(reached.keys(), position => position, 0, goal + 1)
+      watch = StallWatch(goal)
+    } else if watch.stalls_at(headway) {
+      return :stalled
     }
 
+    proof pigeonhole_in_range(watch.reached.keys(), position => position, 0, goal + 1)
     page = @read_page(read_from)
   }
 }
