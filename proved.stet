@@ -101,18 +101,13 @@ pub fn catch_up_with_any_feed(
     any Feed.read returned answer { page_in(answer) is some(page) and page.records.has(record) }
   }
 
+  // Only `:caught_up` is left, so it's said just for a head that the table has reached, and wasn't
+  // already past.
   claim if succeeds {
     Feed.read.calls.first()?.result is some(answer)
       and page_in(answer) is some(first)
       and (result is :behind) == (first.head < old loader.position())
       and (result is :stalled | :more_to_read) == (loader.position() < first.head)
-  }
-
-  // A table is never said to be caught up with a log that hasn't got as far as the table had.
-  claim if succeeds and result is :caught_up {
-    Feed.read.calls.first()?.result is some(answer)
-      and page_in(answer) is some(first)
-      and first.head >= old loader.position()
   }
 
   claim if succeeds and result is :stalled {
