@@ -2,8 +2,8 @@
 
 import ./feed { Cursor, Page, Position }
 
-// How many reads in a row may only page through repeats. A cursor could move forever.
-internal const max_idle_reads = 1000
+// A call stalls at this many idle reads in a row, since a cursor could move forever.
+const max_idle_reads = 1000
 
 // What a read did for the call, if it completed no batch.
 internal type Headway =
@@ -21,11 +21,15 @@ internal type StallWatch {
   pub readonly reached: Set<Position> = Set(),
   pub readonly idle_reads: Size = 0,  // How many of the latest reads were idle.
 }
+  claim every position in @reached { position <= @goal }
+  claim @reached.size <= @goal + 1 and @idle_reads < max_idle_reads
 
 internal fn StallWatch.new(goal: Position) -> StallWatch { StallWatch { goal } }
 
 // What this page does for the call, given the cursor that it was read from.
 internal fn StallWatch.headway_of(self, page: Page, cursor: Cursor?) -> Headway {
+  claim if result is :further(positions) { @are_new(positions) }
+
   new_positions = page.records
     .map(record => record.position())
     .filter(position => position <= @goal and not @reached.has(position))
@@ -36,16 +40,28 @@ internal fn StallWatch.headway_of(self, page: Page, cursor: Cursor?) -> Headway 
 
 // Counts a read that completed no batch, and returns whether the call stalls at it.
 internal fn StallWatch.stalls_at(edit self, headway: Headway) -> Bool {
+  proved require if headway is :further(positions) { @are_new(positions) }
+  claim result or 0 <= @reads_left() < (old self).reads_left()
+
   match headway {
     :further(positions) => {
       @reached.extend(positions)
       @idle_reads = 0
-      false
+      proof pigeonhole_in_range(@reached.keys(), position => position, 0, @goal + 1)
     }
-    :idle => {
-      @idle_reads += 1
-      @idle_reads == max_idle_reads
-    }
-    :stuck => true
+    :idle if @idle_reads + 1 < max_idle_reads => @idle_reads += 1
+    :idle | :stuck => return true
   }
+
+  false
+}
+
+spec fn StallWatch.are_new(self, positions: [Position]) -> Bool {
+  positions.size > 0
+    and every position in positions { position <= @goal and not @reached.has(position) }
+}
+
+// A limit on the reads that can still come before a batch or a stall, which is why a call ends.
+internal spec fn StallWatch.reads_left(self) -> Int {
+  (@goal + 2 - @reached.size) * max_idle_reads - @idle_reads
 }

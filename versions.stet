@@ -9,7 +9,7 @@ import ./feed { Bookmark, Cursor, Feed, Page, Position, Record }
 import ./history
 import ./policy
 import ./problem
-import ./stall { StallWatch, max_idle_reads }
+import ./stall { StallWatch }
 import ./version
 
 pub type History = history.History
@@ -197,20 +197,15 @@ pub fn Loader.catch_up(
     any Loader.read_page returned page { page.records.has(record) }
   }
 
-  claim if succeeds and result is not :behind {
-    every Loader.read_page returned page {
-      every record in page.records { @has_seen(record) }
-    }
-  }
-
+  claim if succeeds and result is not :behind { @has_seen_every_page() }
   claim if succeeds {
-    Loader.read_page.calls.first()?.result is some(first)
-      and (result is :caught_up) == (old @position() <= first.head <= @position())
+    first_head() is some(head)
+      and (result is :caught_up) == (old @position() <= head <= @position())
   }
 
   // Whatever the page of a log that's behind holds, it's neither taken in nor refused.
-  claim if Loader.read_page.calls.first()?.result is some(first) {
-    if first.head < old @position() {
+  claim if first_head() is some(head) {
+    if head < old @position() {
       succeeds and result is :behind and identical(self, old self)
     } else {
       fails or result is not :behind
@@ -219,11 +214,7 @@ pub fn Loader.catch_up(
 
   // Each read goes on from the page before, and a refusal drops the cursor.
   claim before Loader.read_page(reader, _) {
-    if Loader.read_page called {
-      last Loader.read_page returned earlier and reader.cursor == earlier.next
-    } else {
-      reader.cursor == old @cursor
-    }
+    if Loader.read_page called { reader.has_last_cursor() } else { reader.cursor == old @cursor }
   }
 
   claim if Loader.receive failed _ { @holds_nothing() }
@@ -236,23 +227,14 @@ pub fn Loader.catch_up(
 
   // A caller that goes on at once never spins, and its next read is given the last page's cursor.
   claim if succeeds and result is :more_to_read {
-    @position() > old @position() and last Loader.read_page returned final and @cursor == final.next
+    @position() > old @position() and @has_last_cursor()
   }
 
-  // It only gives up after a read that completed no batch, and had nothing new up to that head.
-  claim if succeeds and result is :stalled {
-    Loader.read_page.calls.first()?.result is some(first)
-      and last Loader.read_page(reader, _) returned final
-      and reader.position() == @position()
-      and every record in final.records {
-        record.position() > first.head or reader.has_record_at(record.position())
-      }
-  }
-
-  // It doesn't give up on a feed that's still sending records and moving on, short of 1,000 reads.
+  // It doesn't give up on a feed that's getting further, or moving past repeats for under 1,000
+  // reads. The number is written out, so that a lower `max_idle_reads` would break the claim.
+  claim if succeeds and result is :stalled { @last_read_got_no_further() }
   claim if succeeds and result is :stalled and Loader.read_page.calls.size < 1000 {
-    last Loader.read_page(reader, _) returned final
-      and (final.records.is_empty() or final.next is none or final.next == reader.cursor)
+    last_read_was_stuck()
   }
 
   var page = @read_page(read_from)
@@ -261,19 +243,12 @@ pub fn Loader.catch_up(
 
   var watch = StallWatch(goal), applied_count = 0
   loop {
-    decreases (goal - @position(), goal + 1 - watch.reached.size, max_idle_reads - watch.idle_reads)
-    invariant watch.goal == goal
-    invariant watch.idle_reads < max_idle_reads and watch.idle_reads < Loader.read_page.calls.size
+    decreases (goal - @position(), watch.reads_left())
+    invariant watch.goal == goal and watch.idle_reads < Loader.read_page.calls.size
     invariant applied_count == History.apply.calls.size and not has_applied(batch_limit)
     invariant applied_count <= @position() - old @position()
-    invariant every position in watch.reached { position <= goal and @has_record_at(position) }
-    invariant last Loader.read_page(reader, _) returned latest
-      and identical(reader, self)
-      and identical(latest, page)
-
-    invariant every Loader.read_page returned read {
-      every record in read.records { @has_seen(record) or page.records.has(record) }
-    }
+    invariant every position in watch.reached { @has_record_at(position) }
+    invariant @has_just_read(page)
 
     start = @position()
     headway = watch.headway_of(page, @cursor)
@@ -290,7 +265,6 @@ pub fn Loader.catch_up(
       return :stalled
     }
 
-    proof pigeonhole_in_range(watch.reached.keys(), position => position, 0, goal + 1)
     page = @read_page(read_from)
   }
 }
@@ -349,6 +323,36 @@ internal fn Loader.read_page(self, read_from: fn(Bookmark) -> Feed.read) -> Page
     :canceled => fail :canceled
     :malformed => fail :malformed
   }
+}
+
+// The head of this call's first page, if it has read one.
+spec fn first_head() -> Position? { Loader.read_page.calls.first()?.result?.head }
+
+spec fn Loader.has_seen_every_page(self) -> Bool {
+  every Loader.read_page returned page {
+    every record in page.records { @has_seen(record) }
+  }
+}
+
+// Whether the cursor is the one that this call's latest page gave.
+spec fn Loader.has_last_cursor(self) -> Bool {
+  last Loader.read_page returned page and @cursor == page.next
+}
+
+// Whether this call's latest read completed no batch, and had nothing new up to the first head.
+spec fn Loader.last_read_got_no_further(self) -> Bool {
+  first_head() is some(head)
+    and last Loader.read_page(reader, _) returned page
+    and reader.position() == @position()
+    and every record in page.records {
+      record.position() > head or reader.has_record_at(record.position())
+    }
+}
+
+// Whether this call's latest page was empty, or gave no new cursor.
+spec fn last_read_was_stuck() -> Bool {
+  last Loader.read_page(reader, _) returned page
+    and (page.records.is_empty() or page.next is none or page.next == reader.cursor)
 }
 
 // Whether there's a limit, and this call has applied that many batches.

@@ -10,6 +10,16 @@ internal proof fn Loader.has_not_seen_all_of(self, batch: Batch) {
   all_of_a_batch_is_whole(@pending, batch)
 }
 
+// In `catch_up`, this is the latest page, and all of the earlier ones have been taken in.
+spec fn Loader.has_just_read(self, page: Page) -> Bool {
+  last Loader.read_page(reader, _) returned latest
+    and identical(reader, self)
+    and identical(latest, page)
+    and every Loader.read_page returned read {
+      every record in read.records { @has_seen(record) or page.records.has(record) }
+    }
+}
+
 proof fn Loader.still_has_records_of(self, earlier: Loader) {
   require earlier.position() <= @position()
   require every record: Record {
