@@ -18,6 +18,16 @@ fn change(key: Str, operation: Operation, pairs: [(Str, Str?)]) -> Change {
   Change { key, operation, columns }
 }
 
+// The log's records are this far apart, so that a loader can't rely on consecutive positions.
+const position_step = 10
+
+// Inside the fake, records and batches go by their indexes in its lists, which count from 0. Its
+// callers see positions and ids, and only these four functions convert.
+fn position_of(record_index: Size) -> Position { (record_index + 1) * position_step }
+fn record_index_of(position: Position) -> Int { position / position_step - 1 }
+fn id_of(batch_index: Size) -> Int { batch_index + 1 }
+fn batch_index_of(id: Int) -> Int { id - 1 }
+
 // It answers for any host. Its faults can be combined, and each lasts until `heal`.
 pub shared type FakeFeed {
   pub readonly head: Position = 0,
@@ -37,7 +47,14 @@ data Faults {
   page_limit: PageLimit? = none,
 }
 
-data Stop { batch: Int, missing: Missing }
+data Stop { batch_index: Size, missing: Missing }
+
+// How many records are withheld from the end of the batch at this index, if it has that many.
+fn Faults.withheld_from(self, index: Size) -> Int {
+  stop = @stop else return 0
+  if index < stop.batch_index { return 0 }
+  if index == stop.batch_index { stop.missing } else { Int.max_value() }
+}
 
 // A batch that lacked no records would be whole.
 pub type Missing = Int where it >= 1
@@ -49,15 +66,15 @@ pub fn FakeFeed.new() -> FakeFeed { FakeFeed {} }
 
 // Adds a batch to the log, and returns its id. Ids count from 1, and positions go up in tens.
 pub fn FakeFeed.commit(edit self, time: Moment, changes: [Change]) -> ignorable Int {
-  batch = @batches.size + 1
+  batch = id_of(@batches.size)
   previous = @head
   first = @records.size
   for Change { key, operation, columns } in changes {
-    @head += 10
+    @head = position_of(@records.size)
     @records.push(:event(Event { position: @head, batch, key, operation, columns }))
   }
 
-  @head += 10
+  @head = position_of(@records.size)
   @records.push(:commit(Commit {
     position: @head,
     batch,
@@ -82,7 +99,7 @@ pub fn FakeFeed.reorder(edit self, seed: Int) { @faults.reorder_seed = seed }
 pub fn FakeFeed.stop_in(edit self, batch: Int, missing: Missing = 1) {
   require 1 <= batch <= @batches.size
 
-  @faults.stop = Stop { batch, missing }
+  @faults.stop = Stop { batch_index: batch_index_of(batch), missing }
 }
 
 // Makes each read send at most `limit` new records. Any that are replayed come on top.
@@ -100,9 +117,10 @@ pub FakeFeed is Feed {
     due = @delivered(index, place.seed, from.after)
     had = due.first_items(place.sent)
     fresh = due[had.size..].first_items(@faults.page_limit else due.size)
-
     sent = place.sent + fresh.size
-    is_inside = sent > 0 and (sent < due.size or @is_cut_off(index))
+
+    // A page that ends between batches has no cursor, but one that ends at a stop isn't there yet.
+    is_inside = sent > 0 and (sent < due.size or @faults.withheld_from(index) > 0)
     :page(Page {
       records: (@repeats(index, from.after, had) + fresh).map(position => @record_at(position)),
       head: @head,
@@ -131,11 +149,11 @@ fn FakeFeed.place_in(self, index: Size, cursor: Cursor?) -> Place {
 
 // The positions that a replay sends again. They reach back from those that the reader has had of
 // the batch at this index.
-fn FakeFeed.repeats(edit self, next: Size, after: Position, had: [Position]) -> List<Position> {
+fn FakeFeed.repeats(edit self, index: Size, after: Position, had: [Position]) -> List<Position> {
   var latest_first = had.last_items(@faults.replay_count).reversed()
-  for index in reverse 0..=next {
+  for earlier in reverse 0..=index {
     if latest_first.size == @faults.replay_count { break }
-    positions = @delivered(index, @faults.reorder_seed, after: 0)
+    positions = @delivered(earlier, @faults.reorder_seed, after: 0)
     for position in reverse positions.value {
       if latest_first.size == @faults.replay_count { break }
       if position <= after { latest_first.push(position) }
@@ -154,12 +172,12 @@ fn FakeFeed.delivered(
   after: Position,
 ) -> Frozen<List<Position>> {
   batch = @batches.get(index) else return Frozen.of([])
-  delivery = Delivery { index, seed, stop: @faults.stop, after }
+  delivery = Delivery { index, seed, withheld: @faults.withheld_from(index), after }
   @deliveries.get_or_insert_by(delivery, () => Frozen.of(delivery.arrange(batch.positions)))
 }
 
 // All that decides which of a batch's positions arrive, and in what order.
-data Delivery { index: Size, seed: Int?, stop: Stop?, after: Position }
+data Delivery { index: Size, seed: Int?, withheld: Int, after: Position }
 
 fn Delivery.arrange(self, logged: [Position]) -> List<Position> {
   var positions = copy logged
@@ -168,19 +186,10 @@ fn Delivery.arrange(self, logged: [Position]) -> List<Position> {
     rng.shuffle(edit positions)
   }
 
-  if @stop is some(stop) {
-    id = @index + 1
-    if id > stop.batch { return [] }
-    if id == stop.batch { positions.truncate(max(positions.size - stop.missing, 0)) }
-  }
-
+  positions.truncate(max(positions.size - @withheld, 0))
   positions.filter(position => position > @after)
 }
 
-fn FakeFeed.is_cut_off(self, index: Size) -> Bool {
-  @faults.stop is some(stop) and index + 1 >= stop.batch
-}
-
-fn FakeFeed.record_at(self, position: Position) -> Record { @records[position / 10 - 1] }
+fn FakeFeed.record_at(self, position: Position) -> Record { @records[record_index_of(position)] }
 
 with Feed = replaceable(FakeFeed())
