@@ -24,7 +24,7 @@ pub fn net_row(take start: Columns?, events: [Event]) -> Columns? fails Problem 
       :insert => row = event.columns
       :update => {
         edit columns = row else fail :update_of_missing_key(event.position)
-        overwrite(edit columns, event.columns)
+        apply_update(edit columns, event.columns)
       }
       :delete => row = none
     }
@@ -33,7 +33,7 @@ pub fn net_row(take start: Columns?, events: [Event]) -> Columns? fails Problem 
   row
 }
 
-fn overwrite(edit columns: Columns, changed: Columns) {
+fn apply_update(edit columns: Columns, changed: Columns) {
   claim every name: Text {
     columns.get(name) == if changed.has(name) { changed.get(name) } else { (old columns).get(name) }
   }

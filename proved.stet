@@ -271,8 +271,14 @@ pub proof fn no_policy_versions_every_column(
   }
 }
 
-// No two versions have the same key and start position, so saving one never overwrites another.
-pub proof fn no_row_overwrites_another(history: History, a: Text, i: Size, b: Text, j: Size) {
+// No two versions have the same key and start position, so one is never saved in place of another.
+pub proof fn a_key_and_a_start_identify_a_version(
+  history: History,
+  a: Text,
+  i: Size,
+  b: Text,
+  j: Size,
+) {
   require i < history.versions(a).size, j < history.versions(b).size, a != b or i != j
   claim history.versions(a)[i].key != history.versions(b)[j].key
     or history.versions(a)[i].start.position != history.versions(b)[j].start.position
