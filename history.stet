@@ -8,8 +8,8 @@ import ./net_change { act_alike, cell, equal_events_act_alike, net_row, updates_
 import ./policy { Policy, Write, stripped_events_act_alike, stripped_events_of }
 import ./problem { Problem }
 import ./timeline {
-  Timeline, is_forgetting, is_one_change, is_one_overwrite, keeps_the_past, open_row,
-  time_of_last_change,
+  Timeline, is_forgetting, is_one_transition, is_one_overwrite, keeps_the_past, open_row,
+  time_of_last_transition,
 }
 import ./version { Stamp, Version }
 
@@ -171,7 +171,7 @@ internal fn History.apply(edit self, batch: Batch, policy: Policy) fails Problem
     }
 
     match write {
-      :change(row) => @timelines.get_or_insert(key, Timeline()).change(key, row, stamp)
+      :transition(row) => @timelines.get_or_insert(key, Timeline()).transition(key, row, stamp)
       :overwrite(row) => @timelines[key].overwrite(row, stamp.position)
     }
   }
@@ -204,7 +204,7 @@ fn History.planned_writes(self, batch: Batch, policy: Policy) -> Map<Text, Write
     }
 
     // An overwrite has no time, so its batch's date can't be too early for it.
-    if write is :change(_) and not @can_change_at(key, batch.stamp()) {
+    if write is :transition(_) and not @can_transition_at(key, batch.stamp()) {
       prove not @suits_key(batch, policy, key)
       fail :time_went_back(batch: batch.commit.batch, key)
     }
@@ -216,8 +216,8 @@ fn History.planned_writes(self, batch: Batch, policy: Policy) -> Map<Text, Write
   writes
 }
 
-fn History.can_change_at(self, key: Str, stamp: Stamp) -> Bool {
-  @timelines.get(key) is not some(timeline) or timeline.can_change_at(stamp)
+fn History.can_transition_at(self, key: Str, stamp: Stamp) -> Bool {
+  @timelines.get(key) is not some(timeline) or timeline.can_transition_at(stamp)
 }
 
 // Whether the batch comes next, and there's no reason to refuse it.
@@ -226,7 +226,7 @@ internal spec fn History.suits(self, batch: Batch, policy: Policy) -> Bool {
 }
 
 // No event updates a missing row. If a version opens or closes, the batch isn't dated more than 300
-// seconds before the key's last change, forgotten or not.
+// seconds before the key's last transition, forgotten or not.
 internal spec fn History.suits_key(self, batch: Batch, policy: Policy, key: Text) -> Bool {
   row = open_row(@versions(key))
   events = events_of(batch, key)
@@ -245,14 +245,14 @@ spec fn History.is_planned(self, batch: Batch, policy: Policy, entry: Write?, ke
   opaque
   @suits_key(batch, policy, key)
     and policy.is_write_for(open_row(@versions(key)), events_of(batch, key), entry)
-    and if entry is some(:change(_)) { @can_change_at(key, batch.stamp()) }
+    and if entry is some(:transition(_)) { @can_transition_at(key, batch.stamp()) }
 }
 
 spec fn History.is_written(self, before: History, write: Write, key: Text, stamp: Stamp) -> Bool {
   was = before.versions(key)
   now = @versions(key)
   @keeps_forgotten_end(before, key) and match write {
-    :change(row) => is_one_change(was, before.forgotten_end(key), now, key, stamp)
+    :transition(row) => is_one_transition(was, before.forgotten_end(key), now, key, stamp)
       and identical(open_row(now), row)
     :overwrite(row) =>
       is_one_overwrite(was, now, stamp.position) and identical(open_row(now), some(row))
@@ -268,7 +268,7 @@ internal spec fn History.is_next(self, before: History, batch: Batch, policy: Po
     events = events_of(batch, key)
     @keeps_forgotten_end(before, key)
       and if policy.opens_or_closes(open_row(was), events) {
-        is_one_change(was, before.forgotten_end(key), now, key, stamp)
+        is_one_transition(was, before.forgotten_end(key), now, key, stamp)
           and policy.is_new_row(open_row(was), events, open_row(now))
       } else if policy.changes_any(:overwritten, open_row(was), events) {
         is_one_overwrite(was, now, stamp.position)
@@ -288,7 +288,7 @@ internal spec fn History.has_forgotten(
 ) -> Bool {
   @position == before.position and every key: Text {
     is_forgetting(before.versions(key), @versions(key), cutoff, saved_position)
-      and @last_change_time(key) == before.last_change_time(key)
+      and @last_transition_time(key) == before.last_transition_time(key)
   }
 }
 
@@ -308,7 +308,7 @@ internal spec fn History.has_recent_versions_of(
   count = all.size - @versions(key).size
   count >= 0
     and @versions(key) == all[count..]
-    and @last_change_time(key) == whole.last_change_time(key)
+    and @last_transition_time(key) == whole.last_transition_time(key)
     and every version in all[..count] {
       version.closed() is some(end) and end.position <= saved_position
     }
@@ -318,8 +318,8 @@ internal spec fn History.version_count(self) -> Int {
   @timelines.values().sum(timeline => timeline.versions.size)
 }
 
-spec fn History.last_change_time(self, key: Text) -> Moment? {
-  time_of_last_change(@versions(key), @forgotten_end(key))
+spec fn History.last_transition_time(self, key: Text) -> Moment? {
+  time_of_last_transition(@versions(key), @forgotten_end(key))
 }
 
 // When the key was deleted, if all of its versions have been forgotten.

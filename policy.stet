@@ -16,8 +16,8 @@ pub data Policy { columns: Map<Text, ColumnKind> = Map(), rest: ColumnKind = :ve
 
 // What a batch writes to one key's versions.
 internal type Write =
-  | change(Columns?)    // The row of the next version, or none for a delete.
-  | overwrite(Columns)  // The open version's row from now on.
+  | transition(Columns?)  // The row of the next version, or none for a delete.
+  | overwrite(Columns)    // The open version's row from now on.
 
 // Compares a key's open row with the net row that a batch leaves, either of which is none if the
 // key doesn't exist then. Returns none if the key is untouched.
@@ -29,16 +29,16 @@ internal fn Policy.write_for(self, before: Columns?, take net: Columns?) -> Writ
   if net == before { return none }
 
   // Looking up each column's kind would slow wide rows down for a loader with no policy.
-  if @columns.is_empty() and @rest is :versioned { return :change(net) }
+  if @columns.is_empty() and @rest is :versioned { return :transition(net) }
 
-  var row = take net else return :change(none)
+  var row = take net else return :transition(none)
   if before is some(open) and not @differ_in(:versioned, open, row) {
     if not @differ_in(:overwritten, open, row) { return none }
     return :overwrite(@overwritten(open, row))
   }
 
   row.retain((name, _) => @kind_of(name) is not :ignored)
-  :change(row)
+  :transition(row)
 }
 
 // Whether a column of this kind has different values in the two rows, or is in only one of them.
@@ -78,7 +78,7 @@ internal spec fn Policy.is_write_for(
   write: Write?,
 ) -> Bool {
   if @opens_or_closes(before, events) {
-    write is some(:change(row)) and @is_new_row(before, events, row)
+    write is some(:transition(row)) and @is_new_row(before, events, row)
   } else if @changes_any(:overwritten, before, events) {
     write is some(:overwrite(row)) and @is_overwritten_row(before, events, row)
   } else {

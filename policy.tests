@@ -10,22 +10,22 @@ fn ann_with(name: Str, value: Str?) -> Columns {
 
 test "by default, a change to any column makes a version" {
   net = ann_with(each("city", "email", "last_login"), each<Str?>("new", none))
-  expect Policy {}.write_for(ann, net) == :change(net)
-  expect Policy {}.write_for(net, ann) == :change(ann)
+  expect Policy {}.write_for(ann, net) == :transition(net)
+  expect Policy {}.write_for(net, ann) == :transition(ann)
   expect Policy {}.write_for(net, net) is none
 }
 
-test "a key that appears or disappears is a change, whatever the policy" {
+test "a key that appears or disappears is a transition, whatever the policy" {
   policy = Policy { rest: each(ColumnKind.all) }
-  expect policy.write_for(none, Columns()) == :change(Columns())
-  expect policy.write_for(ann, none) == :change(none)
+  expect policy.write_for(none, Columns()) == :transition(Columns())
+  expect policy.write_for(ann, none) == :transition(none)
   expect policy.write_for(none, none) is none
 }
 
 test "a new version has the net row, less its ignored columns" {
   net = row([("city", "Rome"), ("email", "a2"), ("last_login", "2")])
   expect usual_policy.write_for(each<Columns?>(none, ann, ann_with("last_login", "1")), net)
-    == :change(row([("city", "Rome"), ("email", "a2")]))
+    == :transition(row([("city", "Rome"), ("email", "a2")]))
 }
 
 test "an overwrite can change, add or remove a column, and null differs from absent" {

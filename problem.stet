@@ -11,7 +11,7 @@ pub type Problem =
   | inconsistent_batch(Int)
   // The batch follows the commit at `previous`, which isn't the last one that was applied.
   | gap(applied: Position, previous: Position)
-  // The batch is dated more than 300 seconds before this key's last change.
+  // The batch is dated more than 300 seconds before the last start or end of this key's versions.
   | time_went_back(batch: Int, key: Text)
 
 pub Problem is Shown {

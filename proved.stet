@@ -11,7 +11,7 @@ import ./history {
   the_changes_are_all_kept,
 }
 import ./net_change { cell, is_net_row, net_cell }
-import ./timeline { is_one_change, open_row }
+import ./timeline { is_one_transition, open_row }
 import ./versions { BatchLimit, History, Loader, Policy, Progress, Version }
 
 // After a loader has taken in some records, a replay of any prefix of them changes nothing, even if
@@ -167,9 +167,9 @@ pub proof fn only_a_delete_hides_a_key(history: History, key: Text, time: Moment
   }
 }
 
-// However the clock slips, a batch never dates a change before its commit, or more than 300 seconds
+// However the clock slips, a transition is never dated before its commit, or more than 300 seconds
 // after it. So slips don't add up, and a date far in the future isn't passed on.
-pub proof fn a_change_is_dated_near_its_commit(
+pub proof fn a_transition_is_dated_near_its_commit(
   before: History,
   batch: Batch,
   policy: Policy,
@@ -267,7 +267,7 @@ pub proof fn no_policy_versions_every_column(
   claim if open_row(now) == open_row(was) {
     identical(now, was)
   } else {
-    is_one_change(was, before.forgotten_end(key), now, key, batch.stamp())
+    is_one_transition(was, before.forgotten_end(key), now, key, batch.stamp())
   }
 }
 

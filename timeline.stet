@@ -1,10 +1,13 @@
 // The versions of one key.
+//
+// A batch can change them in two ways. A transition closes the open version, opens the next, or
+// does both, and has a time. An overwrite edits the open version in place, and has none.
 
 import ./feed { Columns, Position }
 import ./policy { Policy }
 import ./version { Stamp, Version }
 
-// How long before a key's last change a commit may be dated, since a server's clock can step back.
+// How long before a key's last transition a commit may be dated, since a clock can step back.
 const max_clock_slip = 300s
 
 // The versions are oldest first.
@@ -73,25 +76,26 @@ pub fn Timeline.is_within(self, position: Position) -> Bool {
   @versions.last() is not some(last) or last.last_write() <= position
 }
 
-// Whether this commit comes after the last write, and isn't dated too long before the last change.
-pub fn Timeline.can_change_at(self, commit: Stamp) -> Bool {
+// Whether this commit comes after the last write, and isn't dated too long before the last
+// transition.
+pub fn Timeline.can_transition_at(self, commit: Stamp) -> Bool {
   (@versions.last() is not some(last) or last.last_write() < commit.position)
-    and (@last_change_time() is not some(time) or time - commit.time <= max_clock_slip)
+    and (@last_transition_time() is not some(time) or time - commit.time <= max_clock_slip)
 }
 
-fn Timeline.last_change_time(self) -> Moment? {
-  @versions.last()?.last_change().time else @forgotten_end
+fn Timeline.last_transition_time(self) -> Moment? {
+  @versions.last()?.last_transition().time else @forgotten_end
 }
 
 // Closes the open version, if there is one, and opens one for the new row. No row means a delete.
-pub fn Timeline.change(edit self, key: Str, take row: Columns?, commit: Stamp) {
-  proved require @can_change_at(commit)
-  claim is_one_change(old @versions, old @forgotten_end, @versions, key, commit)
+pub fn Timeline.transition(edit self, key: Str, take row: Columns?, commit: Stamp) {
+  proved require @can_transition_at(commit)
+  claim is_one_transition(old @versions, old @forgotten_end, @versions, key, commit)
   claim if @versions.is_empty() { @forgotten_end == old @forgotten_end }
   claim identical(open_row(@versions), old row)
 
   // If the clock has slipped back, the commit's own time would make the versions overlap.
-  last_time = @last_change_time() else commit.time
+  last_time = @last_transition_time() else commit.time
   stamp = Stamp { ..commit, time: max(commit.time, last_time) }
   if edit @versions.last() is some(last) and last.end is :open {
     last.end = if row is none { :deleted(stamp) } else { :replaced(stamp) }
@@ -120,12 +124,12 @@ pub fn Timeline.overwrite(edit self, take row: Columns, position: Position) {
 pub fn Timeline.forget(edit self, cutoff: Moment, saved_position: Position) -> Size {
   claim is_forgetting(old @versions, @versions, cutoff, saved_position)
   claim result == (old @versions).size - @versions.size
-  claim time_of_last_change(@versions, @forgotten_end)
-    == time_of_last_change(old @versions, old @forgotten_end)
+  claim time_of_last_transition(@versions, @forgotten_end)
+    == time_of_last_transition(old @versions, old @forgotten_end)
 
   count = @versions.partition_point(version => version.can_be_forgotten(cutoff, saved_position))
   if count == 0 { return 0 }
-  if count == @versions.size { @forgotten_end = @last_change_time() }
+  if count == @versions.size { @forgotten_end = @last_transition_time() }
   @versions.remove_range(0, count)
   @versions.shrink_to_fit()
   count
@@ -179,7 +183,7 @@ spec fn is_overwrite_of(was: Version, now: Version, policy: Policy) -> Bool {
 }
 
 // The time of a key's latest start or end, even if that version has been forgotten.
-pub spec fn time_of_last_change(versions: [Version], forgotten_end: Moment?) -> Moment? {
+pub spec fn time_of_last_transition(versions: [Version], forgotten_end: Moment?) -> Moment? {
   last = versions.last() else return forgotten_end
   match last.end {
     :open => last.start.time
@@ -187,16 +191,20 @@ pub spec fn time_of_last_change(versions: [Version], forgotten_end: Moment?) -> 
   }
 }
 
-// A change takes its commit's time, unless that's before the key's last change, whose time it then
+// A transition takes its commit's time, unless that's before the key's last one, whose time it then
 // takes.
-spec fn time_of_change(before: [Version], forgotten_end: Moment?, commit_time: Moment) -> Moment {
-  last_time = time_of_last_change(before, forgotten_end) else return commit_time
+spec fn time_of_transition(
+  before: [Version],
+  forgotten_end: Moment?,
+  commit_time: Moment,
+) -> Moment {
+  last_time = time_of_last_transition(before, forgotten_end) else return commit_time
   if commit_time < last_time { last_time } else { commit_time }
 }
 
 // The open version was closed by this commit, as deleted unless another follows it. The closed ones
 // are as they were, and there's at most one new one, which is open and starts at the same stamp.
-pub spec fn is_one_change(
+pub spec fn is_one_transition(
   before: [Version],
   forgotten_end: Moment?,
   after: [Version],
@@ -205,7 +213,7 @@ pub spec fn is_one_change(
 ) -> Bool {
   stamp = Stamp {
     position: commit.position,
-    time: time_of_change(before, forgotten_end, commit.time),
+    time: time_of_transition(before, forgotten_end, commit.time),
   }
 
   has_new = after.size == before.size + 1

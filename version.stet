@@ -3,7 +3,7 @@
 import ./feed { Columns, Position }
 
 // The log position and the time of the commit that opened or closed a version. If that commit was
-// dated before the key's last change, the time is that change's.
+// dated before the key's last start or end, it has that time instead.
 pub data Stamp { position: Position, time: Moment }
 
 internal fn Stamp.is_no_later_than(self, other: Stamp) -> Bool {
@@ -46,9 +46,8 @@ pub fn Version.is_valid_at(self, time: Moment) -> Bool {
   @start.time <= time and (@closed() is not some(end) or time < end.time)
 }
 
-// The commit that closed this version, or else opened it. An overwrite has no time, so it isn't
-// one.
-internal fn Version.last_change(self) -> Stamp { @closed() else @start }
+// The commit that closed this version, or else opened it.
+internal fn Version.last_transition(self) -> Stamp { @closed() else @start }
 
 // The position of the latest commit that opened, overwrote or closed this version.
 internal fn Version.last_write(self) -> Position {

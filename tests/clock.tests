@@ -13,7 +13,7 @@ fn ann_in_oslo_from_1000() -> Loader {
   loader
 }
 
-test "a change that's dated a little early takes the time of its key's last one" {
+test "a transition that's dated a little early takes the time of its key's last one" {
   var loader = ann_in_oslo_from_1000()
   load(edit loader, 999, [update("ann", [("city", "Rome")]), insert("bob", [])])
 
@@ -50,7 +50,7 @@ test "the clock may slip by 300 seconds, even across a delete and a restart, and
   expect loader.history == before and loader.history.versions("bob").is_empty()
 }
 
-test "each key is held to its own last change" {
+test "each key is held to its own last transition" {
   var loader = ann_in_oslo_from_1000()
   load(edit loader, 1200, [insert("bob", [])])
   load(edit loader, 900, [delete("ann"), delete("bob")])

@@ -166,7 +166,7 @@ test "a batch that's dated too long before a forgotten delete is still refused" 
   expect load(edit loader, 699, [insert("bob", [])]) fails :time_went_back(3, "bob")
 }
 
-test "a forgotten delete has no say in the date of another key's change" {
+test "a forgotten delete has no say in the date of another key's transition" {
   var loader = bob_deleted_at(1000)
   expect loader.forget(at(1000), saved_position: 40) == 1
   load(edit loader, 50, [insert("cy", [])])

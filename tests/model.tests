@@ -94,7 +94,7 @@ fn Model.edit_source(edit self, edits: [Edit]) -> List<Change> {
   changes
 }
 
-// A change is never dated before one that the key has already had.
+// A start or an end is never dated before one that the key has already had.
 fn Model.date_for(self, key: Str, time: Moment) -> Moment {
   var latest = time
   for row in @tables[@tables.size - 1] {
