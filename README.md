@@ -1,9 +1,60 @@
 # versions
 A Stet package that turns a change-capture feed into dimension versions. For each key that a batch changes, it closes the open version and opens the next, or marks it as deleted. It skips events that it has already applied, and collapses a batch's changes to one key into one net version. A policy chooses which columns make a version.
 
-## Using it
-Add it with `stet add PATH/TO/THIS/FOLDER acme/versions`. It needs no grants.
+## A first run
+In your project, run `stet add PATH/TO/THIS/FOLDER acme/versions`. The package needs no grants. Then save this program as src/main.stet, and run `stet run src/main.stet`.
 
+```stet
+import net { Host }
+import acme/versions { Loader }
+import acme/versions/feed { Bookmark, Columns, Commit, Event, Feed, Operation, Page, Record }
+
+// Stands in for your log. One batch inserts Ann, and a day later another moves her twice.
+type SampleLog {}
+
+SampleLog is Feed {
+  fn read(self, _host: Host, _from: Bookmark) -> Feed.read {
+    new_year = Moment.from_seconds(1_798_761_600)
+    records: List<Record> = [
+      ann(position: 1, batch: 1, :insert, "Oslo"),
+      :commit(Commit { position: 2, batch: 1, previous: 0, event_count: 1, time: new_year }),
+      ann(position: 3, batch: 2, :update, "Rome"),
+      ann(position: 4, batch: 2, :update, "Lima"),
+      :commit(Commit { position: 5, batch: 2, previous: 2, event_count: 2, time: new_year + 24h }),
+    ]
+
+    :page(Page { records, head: 5 })
+  }
+}
+
+fn ann(position: Int, batch: Int, operation: Operation, city: Text) -> Record {
+  columns: Columns = Map.of_pairs([("city", city)])
+  :event(Event { position, batch, key: "ann", operation, columns })
+}
+
+fn main() {
+  var loader = Loader()
+  with Feed = SampleLog {} {
+    progress = loader.catch_up(from => Feed.read("log.example.com", from))
+    Console.print("{progress} at position {loader.position()}")
+  }
+
+  for row in loader.history.changed_after(0) {
+    until = if row.closed() is some(end) { "until {end.time}" } else { "onward" }
+    Console.print("{row.key} in {row.columns["city"] else "null"} from {row.start.time} {until}")
+  }
+}
+```
+
+It prints the rows of the history table. Ann's two moves were in one batch, so they make one version.
+
+```text
+caught_up at position 5
+ann in Oslo from 2027-01-01T00:00:00.000Z until 2027-01-02T00:00:00.000Z
+ann in Lima from 2027-01-02T00:00:00.000Z onward
+```
+
+## Using it
 ```stet
 import acme/versions { History, Loader, Policy, Version }
 import acme/versions/feed { Feed, Position }
