@@ -241,6 +241,8 @@ pub fn Loader.catch_up(
   goal = page.head
   if goal < @position() { return :behind }
 
+  // `stet prove` takes each script as a program of its own. If one never calls this function, it
+  // lists these invariants as not built, although proved.stet proves them for any feed.
   var watch = StallWatch(goal), applied_count = 0
   loop {
     decreases (goal - @position(), watch.reads_left())
