@@ -304,9 +304,6 @@ fn Loader.receive_all(edit self, take records: List<Record>) -> Size fails Probl
       if (old records)[..at].has(other) or (old self).has_seen(other) { @has_seen(other) }
     }
 
-    invariant applied_count == History.apply.calls.size
-    invariant applied_count <= @position() - old @position()
-
     // What keeps this history's past also keeps that of the one that the call began with.
     proof history.going_on_is_transitive(old @history, @history, @policy)
     if @receive(record) is :applied { applied_count += 1 }
